@@ -1,0 +1,31 @@
+// switchboard --listen HOST:PORT --site FILE
+//
+// Simulates a data center's standby power. README.md describes the protocol and the site file.
+import cli
+import net
+import settings
+import tasks
+import server/listener
+import ./site { Site }
+import ./talk
+
+data Options is cli.Cli {
+  listen: net.Address,  // where clients connect
+  site: cli.File,       // the JSON file that describes the equipment
+}
+
+// The exit code is 2 for a bad option or site file, and 1 for any other failure.
+fn main() {
+  options = cli.read<Options>("switchboard")
+  plan = settings.json_file<Site>(options.site.path())
+  address = options.listen
+  has_listened = listener.serve(
+    address.host,
+    address.port,
+    talk.options,
+    port => Console.line("listening on {address.line_with_port(port)}"),
+    connection => talk.handle_connection(edit connection, plan),
+    talk.send_goodbye,
+  )
+  if not has_listened { tasks.quit(1) }
+}

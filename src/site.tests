@@ -1,0 +1,19 @@
+import json
+
+const example: [u8] = embed "../site.json"
+
+// Returns why the example is refused once `from` is replaced with `to`.
+fn complaint(from: Str, to: Str) -> Text {
+  _ = json.decode_strict<Site>(example.replace(from, to)) catch e { return "{e}" }
+  "accepted"
+}
+
+test "the example site is read in its order" {
+  expect json.decode_strict<Site>(example).loads[2] == Load { name: "hall-a", kw: 300 }
+}
+
+test "a site's loads need plain, distinct names and some power" {
+  expect complaint("hall-b", "hall-a").contains("two loads with one name")
+  expect complaint("hall-b", "hall b").contains("lower-case letters")
+  expect complaint(`"kw": 40`, `"kw": 0`).contains("1 to 100000")
+}

@@ -1,0 +1,44 @@
+// Handles one connection: it reads each line, carries it out, and sends the reply.
+import net
+import server/listener
+import ./protocol { Request }
+import ./reports
+import ./site { Site }
+
+const max_line_size = 256
+
+pub const options: listener.Options = listener.Options { idle_timeout: 1h, shutdown_timeout: 4s }
+
+pub fn handle_connection(edit connection: listener.Connection, plan: Site) {
+  loop {
+    connection.mark_idle()  // A shutdown doesn't wait for a connection that is between requests.
+    line = connection.read_line(max_line_size)
+    reply = respond(protocol.parse(line), plan) catch refusal {
+      // The client may be speaking another protocol, so its later lines mustn't run as commands.
+      if refusal is :unknown_command { return connection.send("err {refusal.name}\n") }
+      "err {refusal.name}\n"
+    }
+
+    connection.send(reply)
+  }
+}
+
+fn respond(request: Request, plan: Site) -> Text {
+  match request {
+    :loads => listing(reports.loads(plan))
+  }
+}
+
+fn listing(lines: [Text]) -> Text {
+  var reply = "ok {lines.size}\n"
+  for line in lines { reply.add("{line}\n") }
+  reply
+}
+
+pub fn send_goodbye(socket: net.Conn, reason: listener.EndReason) {
+  match reason {
+    :full => _ = Net.write(socket, "err full\n")
+    :too_long => _ = Net.write(socket, "err too_long\n")
+    :draining | :idle | :stopped(_) | :closed | :aborted => {}
+  }
+}
