@@ -6,6 +6,7 @@ import net
 import settings
 import tasks
 import server/listener
+import ./simulation { Shared }
 import ./site { Site }
 import ./talk
 
@@ -19,13 +20,15 @@ fn main() {
   options = cli.read<Options>("switchboard")
   plan = settings.json_file<Site>(options.site.path())
   address = options.listen
-  has_listened = listener.serve(
-    address.host,
-    address.port,
-    talk.options,
-    port => Console.line("listening on {address.line_with_port(port)}"),
-    connection => talk.handle_connection(edit connection, plan),
-    talk.send_goodbye,
-  )
-  if not has_listened { tasks.quit(1) }
+  with Shared = simulation.share(plan) {
+    has_listened = listener.serve(
+      address.host,
+      address.port,
+      talk.options,
+      port => Console.line("listening on {address.line_with_port(port)}"),
+      connection => talk.handle_connection(edit connection),
+      talk.send_goodbye,
+    )
+    if not has_listened { tasks.quit(1) }
+  }
 }

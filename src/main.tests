@@ -17,15 +17,60 @@ fn ask(command: Str, connection: Str = "operator") -> List<Text> {
   write_bytes(connection, "{command}\n", 1s).bytes().utf8_lossy().lines().map(line => "{line}")
 }
 
-test "the loads are listed in priority order" with scenarios {
+// Sends commands that all have to be accepted.
+fn order(commands: [Str]) {
+  for command in commands { expect ask(command) == ["ok"] }
+}
+
+// Returns the rest of the line of `status` that begins with `subject`.
+fn status_of(subject: Str) -> Text {
+  lines = ask("status").filter(line => line.starts_with("{subject} "))
+  expect lines.size == 1
+  lines[0].trim_prefix("{subject} ")
+}
+
+test "a site begins on the mains, and lists its loads in priority order" with scenarios {
   with_server(() => {
-    expect ask("loads") == ["ok 3", "load core kw=100", "load hall kw=200", "load office kw=150"]
+    expect status_of("mains") == "state=closed"
+    expect status_of("dropped") == "count=0 kw=0"
+    expect ask("loads") == [
+      "ok 3",
+      "load core kw=100 supply=bus",
+      "load hall kw=200 supply=bus",
+      "load office kw=150 supply=bus",
+    ]
+  })
+}
+
+test "a blackout trips the mains breaker, which stays open until it's closed" with scenarios {
+  with_server(() => {
+    order(["mains off"])
+    expect status_of("dropped") == "count=3 kw=450 names=core,hall,office"
+    expect ask("close mains") == ["err not_live"]
+
+    order(["mains on"])
+    expect status_of("mains") == "state=open"
+    expect status_of("bus") == "state=dead"
+
+    order(["close mains"])
+    expect status_of("dropped") == "count=0 kw=0"
+  })
+}
+
+test "opening the mains breaker doesn't end a blackout" with scenarios {
+  with_server(() => {
+    order(["open mains"])
+    expect status_of("bus") == "state=dead"
+    order(["mains off", "open mains"])
+    expect status_of("mains") == "state=off"
   })
 }
 
 test "a misused command is refused, and anything else closes the connection" with scenarios {
   with_server(() => {
     expect ask("loads now") == ["err usage"]
+    expect ask("close windmill") == ["err no_such_source"]
+    expect ask("help").has("mains off|on")
 
     unknown = write_bytes("operator", "hello\nloads\n", 1s)
     expect unknown.bytes() == "err unknown_command\n" and unknown.is_closed()

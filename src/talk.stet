@@ -1,19 +1,20 @@
 // Handles one connection: it reads each line, carries it out, and sends the reply.
 import net
+import shared_state
 import server/listener
 import ./protocol { Request }
 import ./reports
-import ./site { Site }
+import ./simulation { Shared }
 
 const max_line_size = 256
 
 pub const options: listener.Options = listener.Options { idle_timeout: 1h, shutdown_timeout: 4s }
 
-pub fn handle_connection(edit connection: listener.Connection, plan: Site) {
+pub fn handle_connection(edit connection: listener.Connection) {
   loop {
     connection.mark_idle()  // A shutdown doesn't wait for a connection that is between requests.
     line = connection.read_line(max_line_size)
-    reply = respond(protocol.parse(line), plan) catch refusal {
+    reply = respond(protocol.parse(line)) catch refusal {
       // The client may be speaking another protocol, so its later lines mustn't run as commands.
       if refusal is :unknown_command { return connection.send("err {refusal.name}\n") }
       "err {refusal.name}\n"
@@ -23,9 +24,13 @@ pub fn handle_connection(edit connection: listener.Connection, plan: Site) {
   }
 }
 
-fn respond(request: Request, plan: Site) -> Text {
+fn respond(request: Request) -> Text {
   match request {
-    :loads => listing(reports.loads(plan))
+    :query(query) => listing(shared_state.read(Shared, state => reports.answer(state, query)))
+    :command(command) => {
+      shared_state.change(Shared, (state, _) => state.run(command))
+      "ok\n"
+    }
   }
 }
 

@@ -1,0 +1,6 @@
+// Why a request was refused. The client gets "err" and the case's name.
+pub type Refusal =
+  | unknown_command
+  | usage  // The command has the wrong words after it.
+  | no_such_source
+  | not_live  // The source has no power to give.

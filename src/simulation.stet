@@ -1,0 +1,24 @@
+// The state that all connections share. A command runs on a draft of it, which is dropped if the
+// command is refused.
+import shared_state { SharedState }
+import ./board { Board }
+import ./protocol { Command }
+import ./refusal { Refusal }
+import ./site { Site }
+
+pub shared port Shared = SharedState<Simulation>
+
+pub type Simulation { pub readonly board: Board }
+
+pub fn Simulation.new(plan: Site) -> Simulation { Simulation { board: Board(plan) } }
+
+pub fn share(plan: Site) -> SharedState<Simulation> { shared_state.new(Simulation(plan)) }
+
+pub fn Simulation.run(edit self, command: Command) {
+  match command {
+    :cut_mains => @board.cut_mains()
+    :restore_mains => @board.restore_mains()
+    :close(name) => if name == "mains" { @board.close_mains() } else { fail Refusal.no_such_source }
+    :open(name) => if name == "mains" { @board.open_mains() } else { fail Refusal.no_such_source }
+  }
+}
