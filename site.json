@@ -1,4 +1,5 @@
 {
+  "battery": { "kwh": 200, "inverter_kw": 1100, "charger_kw": 100, "reserve_seconds": 120 },
   "loads": [
     { "name": "life-safety", "kw": 40 },
     { "name": "network", "kw": 60 },

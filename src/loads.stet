@@ -1,13 +1,16 @@
-// Decides which loads have power. Those that do are always the first so many in priority order.
+// Decides what feeds each load. In priority order, the first so many are on the bus, the next are
+// on the battery, and the rest are shed.
+import ./battery { Battery }
 import ./site { Load }
-import ./units
+import ./units { TotalWatts }
 
-pub type Supply = bus | shed
+pub type Supply = bus | battery | shed
 
 pub type Loads {
   pub readonly list: List<Load>,
-  pub readonly on_bus: Size = 0,  // How many the bus carries.
-} where on_bus <= list.size <= site.max_loads
+  pub readonly on_bus: Size = 0,    // How many the bus carries.
+  pub readonly supplied: Size = 0,  // How many the bus and the battery carry between them.
+} where on_bus <= supplied <= list.size <= site.max_loads
 
 pub fn Loads.new(list: [Load]) -> Loads {
   require list.size <= site.max_loads
@@ -16,7 +19,7 @@ pub fn Loads.new(list: [Load]) -> Loads {
 }
 
 pub fn Loads.supply(self, rank: Size) -> Supply {
-  if rank < @on_bus { :bus } else { :shed }
+  if rank < @on_bus { :bus } else if rank < @supplied { :battery } else { :shed }
 }
 
 // **Priority.** A load is never dark while a more trivial one has power.
@@ -25,33 +28,42 @@ pub proof fn shedding_follows_priority(loads: Loads, higher: Size, lower: Size) 
   claim if loads.supply(higher) is :shed { loads.supply(lower) is :shed }
 }
 
-// What the `count` most important loads draw together.
-pub fn Loads.watts_of_first(self, count: Size) -> Int {
-  require count <= @list.size
-  claim 0 <= result <= count * units.max_watts
+// What the loads of these ranks draw together.
+pub fn Loads.watts_between(self, from: Size, to: Size) -> TotalWatts {
+  require from <= to <= @list.size
 
-  @list[..count].sum(load => load.watts())
+  @list[from..to].sum(load => load.watts())
 }
 
-pub fn Loads.total_watts(self) -> Int { @watts_of_first(@list.size) }
+pub fn Loads.total_watts(self) -> TotalWatts { @watts_between(0, @list.size) }
+pub fn Loads.bus_watts(self) -> TotalWatts { @watts_between(0, @on_bus) }
+pub fn Loads.battery_watts(self) -> TotalWatts { @watts_between(@on_bus, @supplied) }
 
-pub fn Loads.bus_watts(self) -> Int { @watts_of_first(@on_bus) }
-
-// Puts as many loads on the bus as `capacity` watts can carry, and sheds the rest.
-pub fn Loads.assign(edit self, capacity: Int) {
+// Puts as many loads on the bus as `capacity` watts can carry. The battery keeps as many of the
+// others as it can, but a load that has been shed waits for the bus.
+pub fn Loads.assign(edit self, capacity: Int, battery: Battery) {
   require capacity >= 0
   claim @list == old @list
   claim @bus_watts() <= capacity
-  claim @on_bus == @list.size or @watts_of_first(@on_bus + 1) > capacity
+  claim @battery_watts() <= min(battery.energy, battery.rating.inverter_watts())
 
-  @on_bus = @count_within(capacity)
+  // **No needless shedding.** The bus stops only at a load that doesn't fit, and a load is dropped
+  // only if the battery can't carry it either.
+  claim @on_bus == @list.size or @watts_between(0, @on_bus + 1) > capacity
+  claim every rank in @supplied..old @supplied { not @can_bridge(@on_bus, rank, battery) }
+
+  on_bus = @count_within(capacity)
+  var supplied = max(@supplied, on_bus)
+  while supplied > on_bus and not @can_bridge(on_bus, supplied - 1, battery) { supplied -= 1 }
+  @on_bus = on_bus
+  @supplied = supplied
 }
 
 // Stops at the first load that doesn't fit, even if a later one would.
 fn Loads.count_within(self, capacity: Int) -> Size {
   require capacity >= 0
-  claim result <= @list.size and @watts_of_first(result) <= capacity
-  claim result == @list.size or @watts_of_first(result + 1) > capacity
+  claim result <= @list.size and @watts_between(0, result) <= capacity
+  claim result == @list.size or @watts_between(0, result + 1) > capacity
 
   var watts = 0
   for rank, load in @list {
@@ -60,4 +72,30 @@ fn Loads.count_within(self, capacity: Int) -> Size {
   }
 
   @list.size
+}
+
+// Whether the battery can carry the ranks `first..=last`. Its reserve is for every load above the
+// last, since those on the bus may need it next.
+fn Loads.can_bridge(self, first: Size, last: Size, battery: Battery) -> Bool {
+  require first <= last < @list.size
+
+  battery.can_carry(@watts_between(first, last + 1), protected_watts: @watts_between(0, last))
+}
+
+// ## Forecasts
+
+// How long the battery would last at its present draw. If it isn't carrying anything, this is for
+// the loads that it would take if the bus died now.
+pub fn Loads.ticks_of_battery(self, battery: Battery) -> Int {
+  var outlook = copy self
+  if @supplied == @on_bus { outlook.assign(0, battery) }
+  watts = outlook.battery_watts()
+  if watts == 0 { 0 } else { battery.energy / watts }
+}
+
+// How long until the battery drops a load, if the bus takes on no more.
+pub fn Loads.ticks_until_shed(self, battery: Battery) -> Int? {
+  watts = @battery_watts()
+  if watts == 0 { return none }
+  (battery.energy - battery.reserve_for(@watts_between(0, @supplied - 1))) / watts
 }

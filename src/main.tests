@@ -45,7 +45,7 @@ test "a site begins on the mains, and lists its loads in priority order" with sc
 test "a blackout trips the mains breaker, which stays open until it's closed" with scenarios {
   with_server(() => {
     order(["mains off"])
-    expect status_of("dropped") == "count=3 kw=450 names=core,hall,office"
+    expect status_of("dropped") == "count=1 kw=150 names=office"
     expect ask("close mains") == ["err not_live"]
 
     order(["mains on"])
@@ -54,6 +54,47 @@ test "a blackout trips the mains breaker, which stays open until it's closed" wi
 
     order(["close mains"])
     expect status_of("dropped") == "count=0 kw=0"
+  })
+}
+
+test "the battery bridges a blackout, and keeps its reserve for the core" with scenarios {
+  with_server(() => {
+    expect status_of("battery") == "state=idle kw=0 kwh=10 seconds_left=120"
+    order(["mains off"])
+    expect status_of("battery")
+      == "state=discharging kw=300 kwh=10 seconds_left=120 next_drop_seconds=100"
+
+    order(["advance 99.9"])
+    expect ask("loads")[2] == "load hall kw=200 supply=battery"
+    order(["advance 0.1"])
+    expect status_of("dropped") == "count=2 kw=350 names=hall,office"
+    expect status_of("battery")
+      == "state=discharging kw=100 kwh=1.666 seconds_left=60 next_drop_seconds=60"
+
+    order(["advance 60"])
+    expect status_of("dropped") == "count=3 kw=450 names=core,hall,office"
+    expect status_of("battery") == "state=idle kw=0 kwh=0 seconds_left=0"
+    expect status_of("clock") == "seconds=160"
+  })
+}
+
+test "the battery recharges from the bus, and stops when it's full" with scenarios {
+  with_server(() => {
+    order(["mains off", "advance 60", "mains on", "close mains", "advance 180"])
+    expect status_of("battery") == "state=charging kw=50 kwh=7.5 seconds_left=90"
+    expect status_of("bus") == "state=live kw=500"
+    order(["advance 3600"])
+    expect status_of("battery") == "state=idle kw=0 kwh=10 seconds_left=120"
+  })
+}
+
+test "time only goes forward, by whole ticks, and an hour at most" with scenarios {
+  with_server(() => {
+    for seconds in ["-1", "0.05", "3600.1", "soon", "99999999999999999999"] {
+      expect ask("advance {seconds}") == ["err bad_number"]
+    }
+
+    expect status_of("clock") == "seconds=0"
   })
 }
 

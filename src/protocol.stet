@@ -1,11 +1,20 @@
 // Parses a line into a request. README.md describes the commands.
 import ./refusal { Refusal }
+import ./units
+
+// One `advance` goes at most an hour, since every other caller waits for it.
+pub type Ticks = Int where 0 <= it <= units.ticks_per_hour
 
 pub type Request = query(Query) | command(Command)
 
 pub type Query = help | status | loads
 
-pub type Command = cut_mains | restore_mains | close(source: Text) | open(source: Text)
+pub type Command =
+  | cut_mains
+  | restore_mains
+  | close(source: Text)
+  | open(source: Text)
+  | advance(Ticks)
 
 pub const usages: List<Text> = [
   "help",
@@ -13,7 +22,7 @@ pub const usages: List<Text> = [
   "loads",
   "mains off|on",
   "close SOURCE",
-  "open SOURCE",
+  "open SOURCE", "advance SECONDS",
 ]
 
 pub fn parse(line: [u8]) -> Request {
@@ -26,9 +35,12 @@ pub fn parse(line: [u8]) -> Request {
     ["mains", "on"] => :command(:restore_mains)
     ["close", source] => :command(:close(source))
     ["open", source] => :command(:open(source))
+    ["advance", seconds] => :command(:advance(parse_ticks(seconds) else fail Refusal.bad_number))
     [word, ..] if is_command(word) => fail Refusal.usage
     else => fail Refusal.unknown_command
   }
 }
 
 fn is_command(word: Str) -> Bool { usages.any(usage => usage.cut(' ').0 == word) }
+
+fn parse_ticks(seconds: Str) -> Ticks? { Ticks.of(try units.read_seconds(seconds)) }

@@ -1,6 +1,7 @@
 // Why a request was refused. The client gets "err" and the case's name.
 pub type Refusal =
   | unknown_command
-  | usage  // The command has the wrong words after it.
+  | usage       // The command has the wrong words after it.
+  | bad_number  // A number is malformed or out of range.
   | no_such_source
   | not_live  // The source has no power to give.

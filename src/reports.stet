@@ -4,7 +4,7 @@ import ./board { Board }
 import ./loads { Loads }
 import ./protocol { Query }
 import ./simulation { Simulation }
-import ./units { in_thousands }
+import ./units { in_seconds, in_thousands }
 
 pub fn answer(simulation: Simulation, query: Query) -> List<Text> {
   match query {
@@ -16,16 +16,43 @@ pub fn answer(simulation: Simulation, query: Query) -> List<Text> {
 
 fn status(simulation: Simulation) -> List<Text> {
   board = simulation.board
-  [bus_line(board), "mains state={board.mains.name}", dropped_line(board.loads)]
+  [
+    "clock seconds={in_seconds(simulation.now)}",
+    bus_line(board),
+    "mains state={board.mains.name}",
+    battery_line(board),
+    dropped_line(board.loads),
+  ]
 }
 
 fn bus_line(board: Board) -> Text {
   if not board.is_live() { return "bus state=dead" }
-  "bus state=live kw={in_thousands(board.loads.bus_watts())}"
+  "bus state=live kw={in_thousands(board.bus_watts())}"
+}
+
+fn battery_line(board: Board) -> Text {
+  battery = board.battery
+  drawn = board.loads.battery_watts()
+  state = if drawn > 0 {
+    "discharging"
+  } else if board.charging_watts > 0 {
+    "charging"
+  } else {
+    "idle"
+  }
+
+  var line = "battery state={state} kw={in_thousands(max(drawn, board.charging_watts))}"
+  line.add(" kwh={in_thousands(battery.energy / units.ticks_per_hour)}")
+  line.add(" seconds_left={in_seconds(board.loads.ticks_of_battery(battery))}")
+  if board.loads.ticks_until_shed(battery) is some(ticks) {
+    line.add(" next_drop_seconds={in_seconds(ticks)}")
+  }
+
+  line
 }
 
 fn dropped_line(loads: Loads) -> Text {
-  dropped = loads.list[loads.on_bus..]
+  dropped = loads.list[loads.supplied..]
   line = "dropped count={dropped.size} kw={in_thousands(dropped.sum(load => load.watts()))}"
   if dropped.is_empty() { return line }
   "{line} names={dropped.map(load => load.name).join(",")}"

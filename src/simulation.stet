@@ -8,7 +8,10 @@ import ./site { Site }
 
 pub shared port Shared = SharedState<Simulation>
 
-pub type Simulation { pub readonly board: Board }
+pub type Simulation {
+  pub readonly board: Board,
+  pub readonly now: Int = 0,  // In ticks since the server started.
+}
 
 pub fn Simulation.new(plan: Site) -> Simulation { Simulation { board: Board(plan) } }
 
@@ -20,5 +23,11 @@ pub fn Simulation.run(edit self, command: Command) {
     :restore_mains => @board.restore_mains()
     :close(name) => if name == "mains" { @board.close_mains() } else { fail Refusal.no_such_source }
     :open(name) => if name == "mains" { @board.open_mains() } else { fail Refusal.no_such_source }
+    :advance(ticks) => for _ in 0..ticks { @tick() }
   }
+}
+
+fn Simulation.tick(edit self) {
+  @now += 1
+  @board.tick()
 }

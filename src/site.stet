@@ -6,10 +6,21 @@ pub const max_loads = 1_000
 
 pub type Name = Text where is_name(it), "must be 1 to 32 lower-case letters, digits or dashes"
 pub type Kilowatts = Int where 1 <= it <= units.max_watts / 1_000
+pub type KilowattHours = Int where 0 <= it <= 1_000_000
+pub type ReserveSeconds = Int where 0 <= it <= 86_400
 
 pub data Load { name: Name, kw: Kilowatts }
 
+pub data Battery {
+  kwh: KilowattHours,
+  inverter_kw: Kilowatts,  // The most that it can give at once.
+  charger_kw: Kilowatts,
+  // It sheds a load rather than have less than this left for the loads above that one.
+  reserve_seconds: ReserveSeconds = 0,
+}
+
 pub data Site {
+  battery: Battery,
   loads: List<Load>,  // The most important comes first.
 }
   where loads.size <= max_loads, "can't have more than 1000 loads",
@@ -18,6 +29,12 @@ pub data Site {
 pub Site is Json
 
 pub fn Load.watts(self) -> units.Watts { @kw * 1_000 }
+
+pub fn Battery.inverter_watts(self) -> units.Watts { @inverter_kw * 1_000 }
+pub fn Battery.charger_watts(self) -> units.Watts { @charger_kw * 1_000 }
+
+// In watt-ticks.
+pub fn Battery.capacity(self) -> Int { @kwh * 1_000 * units.ticks_per_hour }
 
 fn is_name(text: Str) -> Bool {
   1 <= text.size <= 32 and text.bytes.all(c => c is 'a'..='z' | '0'..='9' | '-')
