@@ -1,4 +1,18 @@
 {
+  "generators": [
+    {
+      "name": "g1", "start_seconds": 10, "trim_hz": 50.2,
+      "tank_litres": 1000, "idle_litres_per_hour": 20
+    },
+    {
+      "name": "g2", "start_seconds": 12, "trim_hz": 49.7,
+      "tank_litres": 1000, "idle_litres_per_hour": 20
+    },
+    {
+      "name": "g3", "start_seconds": 15, "trim_hz": 50.4,
+      "tank_litres": 500, "idle_litres_per_hour": 12
+    }
+  ],
   "battery": { "kwh": 200, "inverter_kw": 1100, "charger_kw": 100, "reserve_seconds": 120 },
   "loads": [
     { "name": "life-safety", "kw": 40 },

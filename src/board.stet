@@ -2,10 +2,11 @@
 must not panic
 
 import ./battery { Battery }
+import ./generator { Generator }
 import ./loads { Loads }
 import ./refusal { Refusal }
 import ./site { Site }
-import ./units { Watts }
+import ./units { Millihertz, Watts }
 
 // The utility feed and its breaker. A blackout trips the breaker, so that the feed can't come back
 // onto a bus that has drifted away from it.
@@ -13,6 +14,7 @@ pub type Mains = off | open | closed
 
 pub type Board {
   pub readonly mains: Mains,
+  pub readonly generators: List<Generator>,
   pub readonly battery: Battery,
   pub readonly loads: Loads,
   pub readonly charging_watts: Watts,
@@ -26,7 +28,8 @@ pub fn Board.new(plan: Site) -> Board {
   var loads = Loads(plan.loads)
   battery = Battery(plan.battery)
   charging_watts = dispatch(:closed, battery, edit loads)
-  Board { mains: :closed, battery, loads, charging_watts }
+  generators = plan.generators.map(rating => Generator(rating))
+  Board { mains: :closed, generators, battery, loads, charging_watts }
 }
 
 pub fn Board.bus_watts(self) -> Int { @loads.bus_watts() + @charging_watts }
@@ -53,7 +56,42 @@ pub fn Board.open_mains(edit self) {
   @charging_watts = dispatch(@mains, @battery, edit @loads)
 }
 
+// ## Engines
+
+pub fn Board.generator_named(self, name: Str) -> Size {
+  claim if succeeds { result < @generators.size }
+
+  @generators.find_where(set => set.rating.name == name) else fail Refusal.no_such_generator
+}
+
+pub fn Board.start(edit self, index: Size) {
+  require index < @generators.size
+
+  @generators[index].start()
+}
+
+pub fn Board.stop(edit self, index: Size) {
+  require index < @generators.size
+
+  @generators[index].stop()
+}
+
+pub fn Board.trim(edit self, index: Size, speed: Millihertz) {
+  require index < @generators.size
+
+  @generators[index].set_trim(speed)
+}
+
+pub fn Board.refuel(edit self, index: Size) {
+  require index < @generators.size
+
+  @generators[index].refuel()
+}
+
+// ## Time
+
 pub fn Board.tick(edit self) {
+  for edit set in @generators { set.tick() }
   @battery.tick(@loads.battery_watts(), @charging_watts)
   @charging_watts = dispatch(@mains, @battery, edit @loads)
 }

@@ -88,6 +88,35 @@ test "the battery recharges from the bus, and stops when it's full" with scenari
   })
 }
 
+test "an engine starts, drifts, follows its trim and burns fuel" with scenarios {
+  with_server(() => {
+    order(["start g2", "advance 4"])
+    expect status_of("generator g2")
+      == "state=starting ready_seconds=6 trim_hz=50.5 litres=9.99 fuel_seconds=3996"
+
+    order(["advance 6.5"])
+    expect status_of("generator g2").starts_with("state=running hz=50.5 phase=-90 ")
+    order(["trim g2 49.95", "advance 1.5"])
+    expect status_of("generator g2").starts_with("state=running hz=49.95 ")
+
+    order(["stop g2", "advance 60"])
+    expect status_of("generator g2") == "state=stopped trim_hz=49.95 litres=9.97"
+    order(["refuel g2"])
+    expect status_of("generator g2") == "state=stopped trim_hz=49.95 litres=10"
+  })
+}
+
+test "a trim has to be within the governor's range" with scenarios {
+  with_server(() => {
+    order(["trim g1 48", "trim g1 52"])
+    for hertz in ["47.999", "52.001", "-50", "50.0001", "fast"] {
+      expect ask("trim g1 {hertz}") == ["err bad_number"]
+    }
+
+    expect ask("trim mains 50") == ["err no_such_generator"]
+  })
+}
+
 test "time only goes forward, by whole ticks, and an hour at most" with scenarios {
   with_server(() => {
     for seconds in ["-1", "0.05", "3600.1", "soon", "99999999999999999999"] {

@@ -1,6 +1,6 @@
 // Parses a line into a request. README.md describes the commands.
 import ./refusal { Refusal }
-import ./units
+import ./units { Millihertz }
 
 // One `advance` goes at most an hour, since every other caller waits for it.
 pub type Ticks = Int where 0 <= it <= units.ticks_per_hour
@@ -12,6 +12,10 @@ pub type Query = help | status | loads
 pub type Command =
   | cut_mains
   | restore_mains
+  | start(generator: Text)
+  | stop(generator: Text)
+  | trim(generator: Text, speed: Millihertz)
+  | refuel(generator: Text)
   | close(source: Text)
   | open(source: Text)
   | advance(Ticks)
@@ -21,8 +25,13 @@ pub const usages: List<Text> = [
   "status",
   "loads",
   "mains off|on",
+  "start GENERATOR",
+  "stop GENERATOR",
+  "trim GENERATOR HERTZ",
+  "refuel GENERATOR",
   "close SOURCE",
-  "open SOURCE", "advance SECONDS",
+  "open SOURCE",
+  "advance SECONDS",
 ]
 
 pub fn parse(line: [u8]) -> Request {
@@ -33,6 +42,11 @@ pub fn parse(line: [u8]) -> Request {
     ["loads"] => :query(:loads)
     ["mains", "off"] => :command(:cut_mains)
     ["mains", "on"] => :command(:restore_mains)
+    ["start", name] => :command(:start(name))
+    ["stop", name] => :command(:stop(name))
+    ["trim", name, hertz] =>
+      :command(:trim(name, units.read_hertz(hertz) else fail Refusal.bad_number))
+    ["refuel", name] => :command(:refuel(name))
     ["close", source] => :command(:close(source))
     ["open", source] => :command(:open(source))
     ["advance", seconds] => :command(:advance(parse_ticks(seconds) else fail Refusal.bad_number))

@@ -4,4 +4,6 @@ pub type Refusal =
   | usage       // The command has the wrong words after it.
   | bad_number  // A number is malformed or out of range.
   | no_such_source
+  | no_such_generator
+  | no_fuel
   | not_live  // The source has no power to give.

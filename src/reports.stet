@@ -1,10 +1,12 @@
 // The replies to the requests that only read. Each line is a kind, perhaps a name, and then fields
 // of the form key=value.
 import ./board { Board }
+import ./generator { Generator }
 import ./loads { Loads }
 import ./protocol { Query }
 import ./simulation { Simulation }
 import ./units { in_seconds, in_thousands }
+import ./wave { Wave }
 
 pub fn answer(simulation: Simulation, query: Query) -> List<Text> {
   match query {
@@ -16,18 +18,42 @@ pub fn answer(simulation: Simulation, query: Query) -> List<Text> {
 
 fn status(simulation: Simulation) -> List<Text> {
   board = simulation.board
-  [
+  var lines: List<Text> = [
     "clock seconds={in_seconds(simulation.now)}",
     bus_line(board),
     "mains state={board.mains.name}",
-    battery_line(board),
-    dropped_line(board.loads),
   ]
+  for set in board.generators { lines.push(generator_line(set)) }
+  lines.push(battery_line(board))
+  lines.push(dropped_line(board.loads))
+  lines
 }
 
 fn bus_line(board: Board) -> Text {
   if not board.is_live() { return "bus state=dead" }
   "bus state=live kw={in_thousands(board.bus_watts())}"
+}
+
+fn generator_line(set: Generator) -> Text {
+  var line = "generator {set.rating.name} "
+  line.add(match set.engine {
+    :stopped => "state=stopped"
+    :starting(ticks_left) => "state=starting ready_seconds={in_seconds(ticks_left)}"
+    :running(own) => "state=running {wave_fields(own)}"
+  })
+
+  line.add(
+    " trim_hz={in_thousands(set.trim)} litres={in_thousands(set.fuel / units.ticks_per_hour)}"
+  )
+  if set.burn_rate() > 0 {
+    line.add(" fuel_seconds={in_seconds(set.fuel.ceil_div(set.burn_rate()))}")
+  }
+
+  line
+}
+
+fn wave_fields(own: Wave) -> Text {
+  "hz={in_thousands(own.millihertz)} phase={in_thousands(own.lead_over(wave.grid))}"
 }
 
 fn battery_line(board: Board) -> Text {

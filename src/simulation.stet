@@ -21,6 +21,10 @@ pub fn Simulation.run(edit self, command: Command) {
   match command {
     :cut_mains => @board.cut_mains()
     :restore_mains => @board.restore_mains()
+    :start(name) => @board.start(@board.generator_named(name))
+    :stop(name) => @board.stop(@board.generator_named(name))
+    :trim(name, speed) => @board.trim(@board.generator_named(name), speed)
+    :refuel(name) => @board.refuel(@board.generator_named(name))
     :close(name) => if name == "mains" { @board.close_mains() } else { fail Refusal.no_such_source }
     :open(name) => if name == "mains" { @board.open_mains() } else { fail Refusal.no_such_source }
     :advance(ticks) => for _ in 0..ticks { @tick() }

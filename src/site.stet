@@ -2,12 +2,23 @@
 import json { Json }
 import ./units
 
+pub const max_generators = 32
 pub const max_loads = 1_000
 
 pub type Name = Text where is_name(it), "must be 1 to 32 lower-case letters, digits or dashes"
 pub type Kilowatts = Int where 1 <= it <= units.max_watts / 1_000
 pub type KilowattHours = Int where 0 <= it <= 1_000_000
 pub type ReserveSeconds = Int where 0 <= it <= 86_400
+pub type StartSeconds = Int where 1 <= it <= 3_600
+pub type Litres = Int where 1 <= it <= 1_000_000
+
+pub data Generator {
+  name: Name,
+  start_seconds: StartSeconds,
+  trim_hz: units.Hertz,  // Its speed until someone trims it.
+  tank_litres: Litres,
+  idle_litres_per_hour: Litres,
+} where name != "mains", "can't be named mains"
 
 pub data Load { name: Name, kw: Kilowatts }
 
@@ -20,13 +31,19 @@ pub data Battery {
 }
 
 pub data Site {
+  generators: List<Generator>,
   battery: Battery,
   loads: List<Load>,  // The most important comes first.
 }
-  where loads.size <= max_loads, "can't have more than 1000 loads",
+  where generators.size <= max_generators, "can't have more than 32 generators",
+    are_distinct(generators.map(set => set.name)), "can't have two generators with one name",
+    loads.size <= max_loads, "can't have more than 1000 loads",
     are_distinct(loads.map(load => load.name)), "can't have two loads with one name"
 
 pub Site is Json
+
+// In the units of generator.Generator's fuel.
+pub fn Generator.tank(self) -> Int { @tank_litres * 1_000 * units.ticks_per_hour }
 
 pub fn Load.watts(self) -> units.Watts { @kw * 1_000 }
 

@@ -17,3 +17,9 @@ test "a site's loads need plain, distinct names and some power" {
   expect complaint("hall-b", "hall b").contains("lower-case letters")
   expect complaint(`"kw": 40`, `"kw": 0`).contains("1 to 100000")
 }
+
+test "a site's generators need their own names, and a speed that a governor can hold" {
+  expect complaint(`"g2"`, `"g1"`).contains("two generators with one name")
+  expect complaint(`"g2"`, `"mains"`).contains("can't be named mains")
+  expect complaint("50.2", "60").contains("generators[0].trim_hz")
+}

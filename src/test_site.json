@@ -1,4 +1,14 @@
 {
+  "generators": [
+    {
+      "name": "g1", "start_seconds": 5, "trim_hz": 50.0,
+      "tank_litres": 100, "idle_litres_per_hour": 18
+    },
+    {
+      "name": "g2", "start_seconds": 10, "trim_hz": 50.5,
+      "tank_litres": 10, "idle_litres_per_hour": 9
+    }
+  ],
   "battery": { "kwh": 10, "inverter_kw": 300, "charger_kw": 50, "reserve_seconds": 60 },
   "loads": [
     { "name": "core", "kw": 100 },

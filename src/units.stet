@@ -14,7 +14,15 @@ pub type Watts = Int where 0 <= it <= max_watts
 pub type TotalWatts = Int where 0 <= it <= 1_000 * max_watts
 
 type Tenths = Decimal(1)
-type Thousandths = Decimal(3)
+pub type Thousandths = Decimal(3)
+
+// The range of a governor, as people write it and as the simulation counts it.
+pub type Hertz = Thousandths where 48 <= it <= 52
+pub type Millihertz = Int where 48_000 <= it <= 52_000
+
+pub fn millihertz(hertz: Hertz) -> Millihertz { hertz.units }
+
+pub fn read_hertz(text: Str) -> Millihertz? { millihertz(try Hertz.of(try Thousandths.read(text))) }
 
 pub fn in_seconds(ticks: Int) -> Text { Tenths.units(ticks).text().without_trailing_zeros() }
 

@@ -1,0 +1,35 @@
+const small_rating = site.Generator {
+  name: "g1",
+  start_seconds: 5,
+  trim_hz: 50.2,
+  tank_litres: 1,
+  idle_litres_per_hour: 36,
+}
+
+fn Generator.run_for(edit self, ticks: Int) {
+  for _ in 0..ticks { @tick() }
+}
+
+test "an engine takes its time to start, and a second start doesn't delay it" {
+  var set = Generator(small_rating)
+  set.start()
+  set.run_for(49)
+  set.start()
+  expect set.engine == :starting(1)
+  set.tick()
+  expect set.engine == :running(Wave { millihertz: 50_200, phase: 180_000 })
+}
+
+test "an engine stops when its tank is dry, and won't start until it's refueled" {
+  var set = Generator(small_rating)
+  set.start()
+  set.run_for(999)
+  expect set.engine is :running(_)
+  set.tick()
+  expect set.engine is :stopped
+  expect set.start() fails :no_fuel
+
+  set.refuel()
+  set.start()
+  expect set.engine is :starting(_)
+}

@@ -1,0 +1,38 @@
+// A live source's alternating voltage, as a speed and a phase angle.
+import ./units { Millihertz }
+
+const full_turn = 360_000
+const half_turn = full_turn / 2
+
+// What one millihertz adds to the phase in one tick.
+const turn_per_millihertz = full_turn / (1_000 * units.ticks_per_second)
+
+// A governor changes its engine's speed by at most 0.5 Hz a second.
+const max_millihertz_per_tick = 500 / units.ticks_per_second
+
+// In thousandths of a degree.
+pub type Phase = Int where 0 <= it < full_turn
+
+pub data Wave { millihertz: Millihertz, phase: Phase }
+
+// The grid makes exactly five turns in a tick, so its phase is 0 at every one.
+pub const grid = Wave { millihertz: 50_000, phase: 0 }
+
+// An engine comes up to speed half a turn from the grid.
+pub fn at_start(millihertz: Millihertz) -> Wave { Wave { millihertz, phase: half_turn } }
+
+// The wave a tick later, with a governor that aims for `target`.
+pub fn Wave.after_tick(self, target: Millihertz) -> Wave {
+  change = (target - @millihertz).clamp(-max_millihertz_per_tick, max_millihertz_per_tick)
+  Wave {
+    millihertz: @millihertz + change,
+    phase: (@phase + @millihertz * turn_per_millihertz) % full_turn,
+  }
+}
+
+// How far it's ahead of `other`, the shorter way around, in thousandths of a degree.
+pub fn Wave.lead_over(self, other: Wave) -> Int {
+  claim -half_turn <= result < half_turn
+
+  (@phase - other.phase + half_turn).floor_mod(full_turn) - half_turn
+}
