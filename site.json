@@ -1,15 +1,15 @@
 {
   "generators": [
     {
-      "name": "g1", "start_seconds": 10, "trim_hz": 50.2,
+      "name": "g1", "kw": 600, "start_seconds": 10, "trim_hz": 50.2,
       "tank_litres": 1000, "idle_litres_per_hour": 20
     },
     {
-      "name": "g2", "start_seconds": 12, "trim_hz": 49.7,
+      "name": "g2", "kw": 600, "start_seconds": 12, "trim_hz": 49.7,
       "tank_litres": 1000, "idle_litres_per_hour": 20
     },
     {
-      "name": "g3", "start_seconds": 15, "trim_hz": 50.4,
+      "name": "g3", "kw": 300, "start_seconds": 15, "trim_hz": 50.4,
       "tank_litres": 500, "idle_litres_per_hour": 12
     }
   ],

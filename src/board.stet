@@ -7,10 +7,13 @@ import ./loads { Loads }
 import ./refusal { Refusal }
 import ./site { Site }
 import ./units { Millihertz, Watts }
+import ./wave { Wave }
 
 // The utility feed and its breaker. A blackout trips the breaker, so that the feed can't come back
 // onto a bus that has drifted away from it.
 pub type Mains = off | open | closed
+
+pub type Source = mains | generator(index: Size)
 
 pub type Board {
   pub readonly mains: Mains,
@@ -18,10 +21,27 @@ pub type Board {
   pub readonly battery: Battery,
   pub readonly loads: Loads,
   pub readonly charging_watts: Watts,
-}
+  bus_wave: Wave = wave.grid,  // This means nothing while the bus is dead.
+} where generators.size <= site.max_generators
+  // **Synchronizing.** A breaker never joins two live sources that are out of step.
+  claim every method { joins_only_in_step(old self, self) }
+  claim if @mains is :closed { @bus_wave == wave.grid }
   // **Battery.** It has what the next tick will take from it, and room for what that will add.
   claim @loads.battery_watts() <= min(@battery.energy, @battery.rating.inverter_watts())
   claim @charging_watts <= @battery.wanted_watts()
+
+// Any two sources that are on the bus after a change were live and in step before it.
+spec fn joins_only_in_step(before: Board, after: Board) -> Bool {
+  every a: Source {
+    every b: Source {
+      if after.is_closed(a) and after.is_closed(b) {
+        before.wave_of(a) is some(first)
+          and before.wave_of(b) is some(second)
+          and wave.are_in_step(first, second)
+      }
+    }
+  }
+}
 
 // A site begins on the mains.
 pub fn Board.new(plan: Site) -> Board {
@@ -34,7 +54,36 @@ pub fn Board.new(plan: Site) -> Board {
 
 pub fn Board.bus_watts(self) -> Int { @loads.bus_watts() + @charging_watts }
 
-pub fn Board.is_live(self) -> Bool { @mains is :closed }
+// Returns none if the bus is dead.
+pub fn Board.bus(self) -> Wave? {
+  if @mains is :closed or @generators.any(set => set.is_online()) { @bus_wave } else { none }
+}
+
+// Returns none if the source isn't live.
+pub fn Board.wave_of(self, source: Source) -> Wave? {
+  match source {
+    :mains => if @mains is :off { none } else { wave.grid }
+    :generator(index) => match (try @generators.get(index)).engine {
+      :stopped | :starting(_) => none
+      :running(own) => own
+      :online => @bus_wave
+    }
+  }
+}
+
+pub fn Board.is_closed(self, source: Source) -> Bool {
+  match source {
+    :mains => @mains is :closed
+    :generator(index) => index < @generators.size and @generators[index].is_online()
+  }
+}
+
+pub fn Board.source_named(self, name: Str) -> Source {
+  if name == "mains" { return :mains }
+  :generator(@generator_named(name) catch _ { fail Refusal.no_such_source })
+}
+
+// ## The mains
 
 pub fn Board.cut_mains(edit self) {
   @mains = :off
@@ -45,14 +94,39 @@ pub fn Board.restore_mains(edit self) {
   if @mains is :off { @mains = :open }
 }
 
-pub fn Board.close_mains(edit self) {
-  if @mains is :off { fail Refusal.not_live }
-  @mains = :closed
+// ## Breakers
+
+pub fn Board.close(edit self, source: Source) {
+  // A live source can always join a dead bus, or one that it's in step with.
+  claim succeeds
+    == (old @wave_of(source) is some(own)
+      and (if old @bus() is some(bus) { wave.are_in_step(own, bus) }))
+  claim if succeeds { @is_closed(source) } else { identical(self, old self) }
+
+  incoming = @wave_of(source) else fail Refusal.not_live
+  if @is_closed(source) { return }
+  if @bus() is some(bus) { incoming.check_in_step(bus) } else { @bus_wave = incoming }
+
+  match source {
+    :mains => {
+      @mains = :closed
+      @bus_wave = wave.grid  // The grid pulls the generators along with it.
+    }
+    :generator(index) => @generators[index].close_breaker()
+  }
+
   @charging_watts = dispatch(@mains, @battery, edit @loads)
 }
 
-pub fn Board.open_mains(edit self) {
-  if @mains is :closed { @mains = :open }
+pub fn Board.open(edit self, source: Source) {
+  claim not @is_closed(source)
+
+  if not @is_closed(source) { return }
+  match source {
+    :mains => @mains = :open
+    :generator(index) => @generators[index].open_breaker(@bus_wave)
+  }
+
   @charging_watts = dispatch(@mains, @battery, edit @loads)
 }
 
@@ -74,6 +148,7 @@ pub fn Board.stop(edit self, index: Size) {
   require index < @generators.size
 
   @generators[index].stop()
+  @charging_watts = dispatch(@mains, @battery, edit @loads)
 }
 
 pub fn Board.trim(edit self, index: Size, speed: Millihertz) {
@@ -91,9 +166,29 @@ pub fn Board.refuel(edit self, index: Size) {
 // ## Time
 
 pub fn Board.tick(edit self) {
+  if @mains is not :closed and common_trim(@generators) is some(trim) {
+    @bus_wave = @bus_wave.after_tick(trim)
+  }
+
   for edit set in @generators { set.tick() }
   @battery.tick(@loads.battery_watts(), @charging_watts)
   @charging_watts = dispatch(@mains, @battery, edit @loads)
+}
+
+// The speed that the sets on the bus settle at, where a larger set pulls harder.
+fn common_trim(generators: [Generator]) -> Millihertz? {
+  require generators.size <= site.max_generators
+
+  var weight = 0, total = 0
+  for set in generators {
+    invariant 48_000 * weight <= total <= 52_000 * weight
+
+    if not set.is_online() { continue }
+    weight += set.rating.kw
+    total += set.rating.kw * set.trim
+  }
+
+  if weight == 0 { none } else { total / weight }
 }
 
 // Decides what feeds each load, and returns what the charger may draw.

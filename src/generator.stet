@@ -1,10 +1,14 @@
-// One generator set: its engine, its governor and its tank.
+// One generator set: its engine, its governor, its tank and its breaker.
 import ./refusal { Refusal }
 import ./site
 import ./units { Millihertz }
 import ./wave { Wave }
 
-pub type Engine = stopped | starting(ticks_left: Size) | running(Wave)
+pub type Engine =
+  | stopped
+  | starting(ticks_left: Size)
+  | running(Wave)  // Its breaker is open, so it drifts by itself.
+  | online         // Its breaker is closed, so it turns with the bus.
 
 pub type Generator {
   pub readonly rating: site.Generator,
@@ -31,6 +35,20 @@ pub fn Generator.start(edit self) {
   }
 }
 
+pub fn Generator.is_online(self) -> Bool { @engine is :online }
+
+// Only the board can tell whether this is safe.
+pub fn Generator.close_breaker(edit self) {
+  require @engine is :running(_)
+
+  @engine = :online
+}
+
+pub fn Generator.open_breaker(edit self, bus: Wave) {
+  if @is_online() { @engine = :running(bus) }
+}
+
+// This opens its breaker too.
 pub fn Generator.stop(edit self) { @engine = :stopped }
 
 pub fn Generator.set_trim(edit self, trim: Millihertz) { @trim = trim }
@@ -46,7 +64,7 @@ pub fn Generator.tick(edit self) {
   if @fuel == 0 { return @stop() }
 
   match @engine {
-    :stopped => {}
+    :stopped | :online => {}
     :starting(ticks_left) => @engine = if ticks_left > 1 {
       :starting(ticks_left - 1)
     } else {

@@ -1,5 +1,6 @@
 const small_rating = site.Generator {
   name: "g1",
+  kw: 100,
   start_seconds: 5,
   trim_hz: 50.2,
   tank_litres: 1,

@@ -1,4 +1,5 @@
 // These tests run the real main on a simulated network and clock.
+import tasks
 import server/scenarios { checkpoint, send_sigterm, write_bytes }
 
 const test_site: [u8] = embed "test_site.json"
@@ -82,7 +83,7 @@ test "the battery recharges from the bus, and stops when it's full" with scenari
   with_server(() => {
     order(["mains off", "advance 60", "mains on", "close mains", "advance 180"])
     expect status_of("battery") == "state=charging kw=50 kwh=7.5 seconds_left=90"
-    expect status_of("bus") == "state=live kw=500"
+    expect status_of("bus") == "state=live hz=50 phase=0 kw=500"
     order(["advance 3600"])
     expect status_of("battery") == "state=idle kw=0 kwh=10 seconds_left=120"
   })
@@ -114,6 +115,55 @@ test "a trim has to be within the governor's range" with scenarios {
     }
 
     expect ask("trim mains 50") == ["err no_such_generator"]
+  })
+}
+
+test "a generator joins a live bus only once its speed and phase match" with scenarios {
+  with_server(() => {
+    order(["start g2", "advance 9.9"])
+    expect ask("close g2") == ["err not_live"]
+    order(["advance 1.1"])
+    expect status_of("generator g2").contains(" slip_hz=0.5 angle=0 ")
+    expect ask("close g2") == ["err speed_mismatch"]
+
+    order(["trim g2 50.1", "advance 0.8"])
+    expect status_of("generator g2").contains(" slip_hz=0.1 angle=93.6 ")
+    expect ask("close g2") == ["err phase_mismatch"]
+    order(["advance 7.1"])
+    expect status_of("generator g2").contains(" angle=-10.8 ")
+    expect ask("close g2") == ["err phase_mismatch"]
+
+    order(["advance 0.1", "close g2"])
+    expect status_of("generator g2").starts_with("state=online ")
+  })
+}
+
+test "the mains can't come back onto a bus that has drifted" with scenarios {
+  with_server(() => {
+    order(["mains off", "start g1", "advance 5", "close g1", "mains on"])
+    expect status_of("mains") == "state=open slip_hz=0 angle=-180"
+    expect ask("close mains") == ["err phase_mismatch"]
+
+    order(["trim g1 50.05", "advance 10"])
+    expect status_of("mains") == "state=open slip_hz=-0.05 angle=1.8"
+    order(["close mains", "advance 1", "open g1"])
+    expect status_of("generator g1").starts_with("state=running hz=50 phase=0 ")
+  })
+}
+
+test "sets on the bus turn at their average trim, weighted by size" with scenarios {
+  with_server(() => {
+    order(["mains off", "trim g2 50", "start g1", "start g2", "advance 10", "close g1", "close g2"])
+    order(["trim g2 50.6", "advance 5"])
+    expect status_of("bus").starts_with("state=live hz=50.2 ")
+  })
+}
+
+test "of two callers who race for a dead bus, only one gets it" with scenarios {
+  with_server(() => {
+    order(["mains off", "start g1", "start g2", "advance 10"])
+    replies = simulate(only: [], () => tasks.map(["g1", "g2"], name => ask("close {name}", name)))
+    expect replies.sorted() == [["err speed_mismatch"], ["ok"]]
   })
 }
 

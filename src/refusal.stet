@@ -7,3 +7,5 @@ pub type Refusal =
   | no_such_generator
   | no_fuel
   | not_live  // The source has no power to give.
+  | speed_mismatch
+  | phase_mismatch

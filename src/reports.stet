@@ -21,25 +21,31 @@ fn status(simulation: Simulation) -> List<Text> {
   var lines: List<Text> = [
     "clock seconds={in_seconds(simulation.now)}",
     bus_line(board),
-    "mains state={board.mains.name}",
+    mains_line(board),
   ]
-  for set in board.generators { lines.push(generator_line(set)) }
+  for set in board.generators { lines.push(generator_line(set, board.bus())) }
   lines.push(battery_line(board))
   lines.push(dropped_line(board.loads))
   lines
 }
 
 fn bus_line(board: Board) -> Text {
-  if not board.is_live() { return "bus state=dead" }
-  "bus state=live kw={in_thousands(board.bus_watts())}"
+  bus = board.bus() else return "bus state=dead"
+  "bus state=live {wave_fields(bus)} kw={in_thousands(board.bus_watts())}"
 }
 
-fn generator_line(set: Generator) -> Text {
+fn mains_line(board: Board) -> Text {
+  line = "mains state={board.mains.name}"
+  if board.mains is :open { line + synchroscope(wave.grid, board.bus()) } else { line }
+}
+
+fn generator_line(set: Generator, bus: Wave?) -> Text {
   var line = "generator {set.rating.name} "
   line.add(match set.engine {
     :stopped => "state=stopped"
     :starting(ticks_left) => "state=starting ready_seconds={in_seconds(ticks_left)}"
-    :running(own) => "state=running {wave_fields(own)}"
+    :running(own) => "state=running {wave_fields(own)}{synchroscope(own, bus)}"
+    :online => "state=online"
   })
 
   line.add(
@@ -54,6 +60,13 @@ fn generator_line(set: Generator) -> Text {
 
 fn wave_fields(own: Wave) -> Text {
   "hz={in_thousands(own.millihertz)} phase={in_thousands(own.lead_over(wave.grid))}"
+}
+
+// How an open source compares with the bus, if that's live.
+fn synchroscope(own: Wave, bus: Wave?) -> Text {
+  other = bus else return ""
+  slip = own.millihertz - other.millihertz
+  " slip_hz={in_thousands(slip)} angle={in_thousands(own.lead_over(other))}"
 }
 
 fn battery_line(board: Board) -> Text {

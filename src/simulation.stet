@@ -3,7 +3,6 @@
 import shared_state { SharedState }
 import ./board { Board }
 import ./protocol { Command }
-import ./refusal { Refusal }
 import ./site { Site }
 
 pub shared port Shared = SharedState<Simulation>
@@ -25,8 +24,8 @@ pub fn Simulation.run(edit self, command: Command) {
     :stop(name) => @board.stop(@board.generator_named(name))
     :trim(name, speed) => @board.trim(@board.generator_named(name), speed)
     :refuel(name) => @board.refuel(@board.generator_named(name))
-    :close(name) => if name == "mains" { @board.close_mains() } else { fail Refusal.no_such_source }
-    :open(name) => if name == "mains" { @board.open_mains() } else { fail Refusal.no_such_source }
+    :close(name) => @board.close(@board.source_named(name))
+    :open(name) => @board.open(@board.source_named(name))
     :advance(ticks) => for _ in 0..ticks { @tick() }
   }
 }

@@ -14,6 +14,7 @@ pub type Litres = Int where 1 <= it <= 1_000_000
 
 pub data Generator {
   name: Name,
+  kw: Kilowatts,
   start_seconds: StartSeconds,
   trim_hz: units.Hertz,  // Its speed until someone trims it.
   tank_litres: Litres,
@@ -41,6 +42,8 @@ pub data Site {
     are_distinct(loads.map(load => load.name)), "can't have two loads with one name"
 
 pub Site is Json
+
+pub fn Generator.watts(self) -> units.Watts { @kw * 1_000 }
 
 // In the units of generator.Generator's fuel.
 pub fn Generator.tank(self) -> Int { @tank_litres * 1_000 * units.ticks_per_hour }

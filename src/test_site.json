@@ -1,11 +1,11 @@
 {
   "generators": [
     {
-      "name": "g1", "start_seconds": 5, "trim_hz": 50.0,
+      "name": "g1", "kw": 400, "start_seconds": 5, "trim_hz": 50.0,
       "tank_litres": 100, "idle_litres_per_hour": 18
     },
     {
-      "name": "g2", "start_seconds": 10, "trim_hz": 50.5,
+      "name": "g2", "kw": 200, "start_seconds": 10, "trim_hz": 50.5,
       "tank_litres": 10, "idle_litres_per_hour": 9
     }
   ],

@@ -1,4 +1,5 @@
 // A live source's alternating voltage, as a speed and a phase angle.
+import ./refusal { Refusal }
 import ./units { Millihertz }
 
 const full_turn = 360_000
@@ -9,6 +10,10 @@ const turn_per_millihertz = full_turn / (1_000 * units.ticks_per_second)
 
 // A governor changes its engine's speed by at most 0.5 Hz a second.
 const max_millihertz_per_tick = 500 / units.ticks_per_second
+
+// The window in which two sources are in step.
+const max_slip = 100
+const max_angle = 10_000
 
 // In thousandths of a degree.
 pub type Phase = Int where 0 <= it < full_turn
@@ -35,4 +40,19 @@ pub fn Wave.lead_over(self, other: Wave) -> Int {
   claim -half_turn <= result < half_turn
 
   (@phase - other.phase + half_turn).floor_mod(full_turn) - half_turn
+}
+
+// The speeds are within 0.1 Hz and the phases within 10 degrees. This repeats the limits on
+// purpose, so that a slip in the code's doesn't change the claims too.
+pub spec fn are_in_step(a: Wave, b: Wave) -> Bool {
+  apart = max(a.phase, b.phase) - min(a.phase, b.phase)
+  -100 <= a.millihertz - b.millihertz <= 100 and (apart <= 10_000 or apart >= 350_000)
+}
+
+// The sync-check relay.
+pub fn Wave.check_in_step(self, other: Wave) {
+  claim succeeds == are_in_step(self, other)
+
+  if (@millihertz - other.millihertz).abs() > max_slip { fail Refusal.speed_mismatch }
+  if @lead_over(other).abs() > max_angle { fail Refusal.phase_mismatch }
 }

@@ -15,3 +15,16 @@ test "the speed follows the trim at half a hertz a second, and doesn't overshoot
   expect grid.after_ticks(10, 52_000).millihertz == 50_500
   expect grid.after_ticks(10, 49_930).millihertz == 49_930
 }
+
+test "the window includes its edges, on both sides of zero" {
+  Wave { millihertz: each(49_900, 50_100), phase: each(10_000, 350_000) }.check_in_step(grid)
+  expect Wave { millihertz: each(49_899, 50_101), phase: 0 }.check_in_step(
+    grid
+  ) fails :speed_mismatch
+}
+
+test "equal speeds aren't enough" {
+  expect Wave { millihertz: 50_000, phase: each(10_001, 180_000, 349_999) }.check_in_step(
+    grid
+  ) fails :phase_mismatch
+}
