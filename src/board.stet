@@ -5,6 +5,7 @@ import ./battery { Battery }
 import ./generator { Generator }
 import ./loads { Loads }
 import ./refusal { Refusal }
+import ./sharing { Offer }
 import ./site { Site }
 import ./units { Millihertz, Watts }
 import ./wave { Wave }
@@ -26,6 +27,13 @@ pub type Board {
   // **Synchronizing.** A breaker never joins two live sources that are out of step.
   claim every method { joins_only_in_step(old self, self) }
   claim if @mains is :closed { @bus_wave == wave.grid }
+  // **Blocks.** Nothing overloads a set or gives it more than its step at once, and it can accept
+  // more only as time passes.
+  claim every method { loads_gently(old @generators, @generators) }
+  claim every method except [tick] { recovers_within(old @generators, @generators, ticks: 0) }
+  // **Balance.** The generators give exactly what the bus draws, unless the mains makes up the
+  // rest.
+  claim is_balanced(@mains, @generators, @bus_watts())
   // **Battery.** It has what the next tick will take from it, and room for what that will add.
   claim @loads.battery_watts() <= min(@battery.energy, @battery.rating.inverter_watts())
   claim @charging_watts <= @battery.wanted_watts()
@@ -43,16 +51,40 @@ spec fn joins_only_in_step(before: Board, after: Board) -> Bool {
   }
 }
 
+spec fn loads_gently(before: [Generator], after: [Generator]) -> Bool {
+  after.size == before.size and every i, set in after {
+    set.rating == before[i].rating
+      and set.output <= set.rating.kw * 1_000
+      and set.output - before[i].output <= set.rating.step_kw * 1_000
+  }
+}
+
+// A set regains its step over 50 ticks.
+spec fn recovers_within(before: [Generator], after: [Generator], ticks: Int) -> Bool {
+  after.size == before.size and every i, set in after {
+    (set.ceiling - before[i].ceiling) * 50 <= ticks * set.rating.step_kw * 1_000
+  }
+}
+
+spec fn is_balanced(mains: Mains, generators: [Generator], drawn: Int) -> Bool {
+  generated = generators.sum(set => set.output)
+  if mains is :closed { generated <= drawn } else { generated == drawn }
+}
+
 // A site begins on the mains.
 pub fn Board.new(plan: Site) -> Board {
-  var loads = Loads(plan.loads)
+  var generators = plan.generators.map(rating => Generator(rating)), loads = Loads(plan.loads)
   battery = Battery(plan.battery)
-  charging_watts = dispatch(:closed, battery, edit loads)
-  generators = plan.generators.map(rating => Generator(rating))
+  charging_watts = dispatch(:closed, battery, edit generators, edit loads)
   Board { mains: :closed, generators, battery, loads, charging_watts }
 }
 
 pub fn Board.bus_watts(self) -> Int { @loads.bus_watts() + @charging_watts }
+
+pub fn Board.mains_watts(self) -> Int { @bus_watts() - @generators.sum(set => set.output) }
+
+// The largest block that the generators on the bus could accept now.
+pub fn Board.acceptable_watts(self) -> Int { @generators.sum(set => set.limit() - set.output) }
 
 // Returns none if the bus is dead.
 pub fn Board.bus(self) -> Wave? {
@@ -87,7 +119,7 @@ pub fn Board.source_named(self, name: Str) -> Source {
 
 pub fn Board.cut_mains(edit self) {
   @mains = :off
-  @charging_watts = dispatch(@mains, @battery, edit @loads)
+  @charging_watts = dispatch(@mains, @battery, edit @generators, edit @loads)
 }
 
 pub fn Board.restore_mains(edit self) {
@@ -115,7 +147,7 @@ pub fn Board.close(edit self, source: Source) {
     :generator(index) => @generators[index].close_breaker()
   }
 
-  @charging_watts = dispatch(@mains, @battery, edit @loads)
+  @charging_watts = dispatch(@mains, @battery, edit @generators, edit @loads)
 }
 
 pub fn Board.open(edit self, source: Source) {
@@ -127,7 +159,7 @@ pub fn Board.open(edit self, source: Source) {
     :generator(index) => @generators[index].open_breaker(@bus_wave)
   }
 
-  @charging_watts = dispatch(@mains, @battery, edit @loads)
+  @charging_watts = dispatch(@mains, @battery, edit @generators, edit @loads)
 }
 
 // ## Engines
@@ -148,7 +180,7 @@ pub fn Board.stop(edit self, index: Size) {
   require index < @generators.size
 
   @generators[index].stop()
-  @charging_watts = dispatch(@mains, @battery, edit @loads)
+  @charging_watts = dispatch(@mains, @battery, edit @generators, edit @loads)
 }
 
 pub fn Board.trim(edit self, index: Size, speed: Millihertz) {
@@ -166,13 +198,26 @@ pub fn Board.refuel(edit self, index: Size) {
 // ## Time
 
 pub fn Board.tick(edit self) {
+  claim recovers_within(old @generators, @generators, ticks: 1)
+
   if @mains is not :closed and common_trim(@generators) is some(trim) {
     @bus_wave = @bus_wave.after_tick(trim)
   }
 
-  for edit set in @generators { set.tick() }
+  tick_each(edit @generators)
   @battery.tick(@loads.battery_watts(), @charging_watts)
-  @charging_watts = dispatch(@mains, @battery, edit @loads)
+  @charging_watts = dispatch(@mains, @battery, edit @generators, edit @loads)
+}
+
+fn tick_each(edit generators: List<Generator>) {
+  claim recovers_within(old generators, generators, ticks: 1)
+  claim every i, set in generators {
+    set.rating == (old generators)[i].rating
+      and set.output <= (old generators)[i].output
+      and (if set.is_online() { (old generators)[i].is_online() })
+  }
+
+  for edit set in generators { set.tick() }
 }
 
 // The speed that the sets on the bus settle at, where a larger set pulls harder.
@@ -191,11 +236,43 @@ fn common_trim(generators: [Generator]) -> Millihertz? {
   if weight == 0 { none } else { total / weight }
 }
 
-// Decides what feeds each load, and returns what the charger may draw.
-fn dispatch(mains: Mains, battery: Battery, edit loads: Loads) -> Watts {
+// ## Dispatch
+
+// Decides what feeds each load and what each set gives, and returns what the charger may draw.
+// The generators carry all that they can, so that the mains can be opened without a bump.
+fn dispatch(
+  mains: Mains,
+  battery: Battery,
+  edit generators: List<Generator>,
+  edit loads: Loads,
+) -> Watts {
+  require generators.size <= site.max_generators
+  claim generators.size == old generators.size
+  claim every i, set in generators { is_only_reloaded((old generators)[i], set) }
+  claim is_balanced(mains, generators, loads.bus_watts() + result)
   claim loads.battery_watts() <= min(battery.energy, battery.rating.inverter_watts())
   claim result <= battery.wanted_watts()
 
-  loads.assign(if mains is :closed { loads.total_watts() } else { 0 }, battery)
-  if mains is :closed { battery.wanted_watts() } else { 0 }
+  offers = generators.map(set => offer_of(set))
+  offered = offers.sum(offer => offer.limit)
+  capacity = if mains is :closed { loads.total_watts() + battery.wanted_watts() } else { offered }
+  loads.assign(capacity, battery)
+
+  // The charger comes after every load.
+  spare = if loads.on_bus == loads.list.size { capacity - loads.bus_watts() } else { 0 }
+  charging_watts = min(battery.wanted_watts(), spare)
+
+  shares = sharing.divide(min(loads.bus_watts() + charging_watts, offered), offers)
+  for i in 0..generators.size { generators[i].carry(shares[i]) }
+  charging_watts
+}
+
+spec fn is_only_reloaded(before: Generator, after: Generator) -> Bool {
+  after.rating == before.rating
+    and after.engine == before.engine
+    and after.ceiling <= before.ceiling
+}
+
+fn offer_of(set: Generator) -> Offer {
+  Offer { rating: if set.is_online() { set.rating.watts() } else { 0 }, limit: set.limit() }
 }

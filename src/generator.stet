@@ -1,8 +1,11 @@
 // One generator set: its engine, its governor, its tank and its breaker.
 import ./refusal { Refusal }
 import ./site
-import ./units { Millihertz }
+import ./units { Millihertz, Watts }
 import ./wave { Wave }
+
+// How long an engine takes to recover from a block of its full step.
+const recovery_ticks = 5 * units.ticks_per_second
 
 pub type Engine =
   | stopped
@@ -15,16 +18,29 @@ pub type Generator {
   pub readonly engine: Engine = :stopped,
   pub readonly trim: Millihertz,  // The speed that its governor aims for.
   pub readonly fuel: Int,         // One unit lasts a tick at a millilitre an hour.
+  pub readonly output: Watts = 0,
+  // The most that it could give right now. Taking load doesn't raise this, and only time does.
+  pub readonly ceiling: Watts,
 } where 0 <= fuel <= rating.tank()
+  claim @output <= @ceiling <= min(@rating.watts(), @output + @rating.step_watts())
+  claim @ceiling >= @rating.step_watts()
+  claim @engine is :online or @output == 0
 
 // A set begins stopped, with a full tank.
 pub fn Generator.new(rating: site.Generator) -> Generator {
-  Generator { rating, trim: units.millihertz(rating.trim_hz), fuel: rating.tank() }
+  Generator {
+    rating,
+    trim: units.millihertz(rating.trim_hz),
+    fuel: rating.tank(),
+    ceiling: rating.step_watts(),
+  }
 }
 
 // In millilitres an hour, which is units of fuel a tick.
 pub fn Generator.burn_rate(self) -> Int {
-  if @engine is :stopped { 0 } else { @rating.idle_litres_per_hour * 1_000 }
+  if @engine is :stopped { return 0 }
+  range = @rating.full_litres_per_hour - @rating.idle_litres_per_hour
+  @rating.idle_litres_per_hour * 1_000 + range * @output / @rating.kw
 }
 
 // Does nothing if the engine is already turning.
@@ -45,11 +61,28 @@ pub fn Generator.close_breaker(edit self) {
 }
 
 pub fn Generator.open_breaker(edit self, bus: Wave) {
-  if @is_online() { @engine = :running(bus) }
+  if not @is_online() { return }
+  @carry(0)
+  @engine = :running(bus)
 }
 
 // This opens its breaker too.
-pub fn Generator.stop(edit self) { @engine = :stopped }
+pub fn Generator.stop(edit self) {
+  @carry(0)
+  @engine = :stopped
+}
+
+// The most that the bus may ask of it now.
+pub fn Generator.limit(self) -> Watts {
+  if @is_online() { @ceiling } else { 0 }
+}
+
+pub fn Generator.carry(edit self, watts: Watts) {
+  require watts <= @limit()
+
+  @output = watts
+  @ceiling = min(@ceiling, watts + @rating.step_watts())
+}
 
 pub fn Generator.set_trim(edit self, trim: Millihertz) { @trim = trim }
 
@@ -63,6 +96,8 @@ pub fn Generator.tick(edit self) {
   @fuel -= min(@burn_rate(), @fuel)
   if @fuel == 0 { return @stop() }
 
+  recovered = @ceiling + @rating.step_watts() / recovery_ticks
+  @ceiling = min(recovered, min(@output + @rating.step_watts(), @rating.watts()))
   match @engine {
     :stopped | :online => {}
     :starting(ticks_left) => @engine = if ticks_left > 1 {

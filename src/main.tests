@@ -32,7 +32,7 @@ fn status_of(subject: Str) -> Text {
 
 test "a site begins on the mains, and lists its loads in priority order" with scenarios {
   with_server(() => {
-    expect status_of("mains") == "state=closed"
+    expect status_of("mains") == "state=closed kw=450"
     expect status_of("dropped") == "count=0 kw=0"
     expect ask("loads") == [
       "ok 3",
@@ -83,7 +83,7 @@ test "the battery recharges from the bus, and stops when it's full" with scenari
   with_server(() => {
     order(["mains off", "advance 60", "mains on", "close mains", "advance 180"])
     expect status_of("battery") == "state=charging kw=50 kwh=7.5 seconds_left=90"
-    expect status_of("bus") == "state=live hz=50 phase=0 kw=500"
+    expect status_of("bus") == "state=live hz=50 phase=0 kw=500 accepts_kw=0"
     order(["advance 3600"])
     expect status_of("battery") == "state=idle kw=0 kwh=10 seconds_left=120"
   })
@@ -164,6 +164,86 @@ test "of two callers who race for a dead bus, only one gets it" with scenarios {
     order(["mains off", "start g1", "start g2", "advance 10"])
     replies = simulate(only: [], () => tasks.map(["g1", "g2"], name => ask("close {name}", name)))
     expect replies.sorted() == [["err speed_mismatch"], ["ok"]]
+  })
+}
+
+fn supplies() -> List<Text> {
+  ask("loads")[1..].map(line => "{line.cut_last('=').1 else ""}")
+}
+
+// Leaves both sets running in step with each other, in a blackout, with their breakers open.
+fn start_both_sets() {
+  order(["trim g2 50", "start g1", "start g2", "advance 10", "mains off"])
+}
+
+test "a generator takes the loads in blocks, as it recovers from each" with scenarios {
+  with_server(() => {
+    start_both_sets()
+    order(["close g1"])
+    expect supplies() == ["bus", "battery", "shed"]
+    expect status_of("bus").ends_with(" kw=100 accepts_kw=100")
+
+    order(["advance 2.4"])
+    expect supplies() == ["bus", "battery", "shed"]
+    order(["advance 0.1"])
+    expect supplies() == ["bus", "bus", "shed"]
+
+    // The office would overload it, however long it waits.
+    order(["advance 600"])
+    expect supplies() == ["bus", "bus", "shed"]
+    expect status_of("bus").ends_with(" kw=300 accepts_kw=100")
+  })
+}
+
+test "a block that's too large waits, and so do the smaller ones below it" with scenarios {
+  with_server(() => {
+    start_both_sets()
+    order(["close g2", "advance 60"])
+    expect supplies() == ["bus", "battery", "shed"]
+  })
+}
+
+test "two sets share the load by their ratings" with scenarios {
+  with_server(() => {
+    start_both_sets()
+    order(["close g2", "close g1"])
+    expect status_of("generator g1").starts_with("state=online kw=200 ")
+    expect status_of("generator g2").starts_with("state=online kw=100 ")
+
+    order(["advance 60"])
+    expect supplies() == ["bus", "bus", "bus"]
+    expect status_of("generator g1").starts_with("state=online kw=300 ")
+    expect status_of("generator g2").starts_with("state=online kw=150 ")
+  })
+}
+
+test "when a set runs dry, the other takes only what it can" with scenarios {
+  with_server(() => {
+    start_both_sets()
+    order(["close g1", "close g2", "advance 1200"])
+    expect status_of("generator g2") == "state=stopped trim_hz=50 litres=0"
+    expect status_of("generator g1").starts_with("state=online kw=300 ")
+    expect supplies() == ["bus", "bus", "shed"]
+  })
+}
+
+test "a blackout doesn't dump the site on a set that has only just joined" with scenarios {
+  with_server(() => {
+    order(["trim g1 50.1", "start g1", "advance 10", "close g1"])
+    expect status_of("mains") == "state=closed kw=250"
+    order(["mains off"])
+    expect status_of("generator g1").starts_with("state=online kw=100 ")
+    expect supplies() == ["bus", "battery", "shed"]
+  })
+}
+
+test "sets that join ahead of a blackout carry the site through it" with scenarios {
+  with_server(() => {
+    order(["trim g1 50.1", "trim g2 50.1", "start g1", "start g2", "advance 10", "close g1"])
+    order(["advance 5", "close g2", "advance 10"])
+    expect status_of("mains") == "state=closed kw=0"
+    order(["mains off"])
+    expect supplies() == ["bus", "bus", "bus"]
   })
 }
 

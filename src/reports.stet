@@ -32,11 +32,15 @@ fn status(simulation: Simulation) -> List<Text> {
 fn bus_line(board: Board) -> Text {
   bus = board.bus() else return "bus state=dead"
   "bus state=live {wave_fields(bus)} kw={in_thousands(board.bus_watts())}"
+    + " accepts_kw={in_thousands(board.acceptable_watts())}"
 }
 
 fn mains_line(board: Board) -> Text {
-  line = "mains state={board.mains.name}"
-  if board.mains is :open { line + synchroscope(wave.grid, board.bus()) } else { line }
+  match board.mains {
+    :off => "mains state=off"
+    :open => "mains state=open{synchroscope(wave.grid, board.bus())}"
+    :closed => "mains state=closed kw={in_thousands(board.mains_watts())}"
+  }
 }
 
 fn generator_line(set: Generator, bus: Wave?) -> Text {
@@ -45,7 +49,7 @@ fn generator_line(set: Generator, bus: Wave?) -> Text {
     :stopped => "state=stopped"
     :starting(ticks_left) => "state=starting ready_seconds={in_seconds(ticks_left)}"
     :running(own) => "state=running {wave_fields(own)}{synchroscope(own, bus)}"
-    :online => "state=online"
+    :online => "state=online kw={in_thousands(set.output)}"
   })
 
   line.add(

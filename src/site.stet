@@ -15,11 +15,16 @@ pub type Litres = Int where 1 <= it <= 1_000_000
 pub data Generator {
   name: Name,
   kw: Kilowatts,
+  step_kw: Kilowatts,  // The largest block that it can accept at once.
   start_seconds: StartSeconds,
   trim_hz: units.Hertz,  // Its speed until someone trims it.
   tank_litres: Litres,
   idle_litres_per_hour: Litres,
-} where name != "mains", "can't be named mains"
+  full_litres_per_hour: Litres,
+}
+  where name != "mains", "can't be named mains",
+    step_kw <= kw, "can't have a step_kw above its kw",
+    idle_litres_per_hour <= full_litres_per_hour, "can't burn more when idle than at full load"
 
 pub data Load { name: Name, kw: Kilowatts }
 
@@ -44,6 +49,7 @@ pub data Site {
 pub Site is Json
 
 pub fn Generator.watts(self) -> units.Watts { @kw * 1_000 }
+pub fn Generator.step_watts(self) -> units.Watts { @step_kw * 1_000 }
 
 // In the units of generator.Generator's fuel.
 pub fn Generator.tank(self) -> Int { @tank_litres * 1_000 * units.ticks_per_hour }

@@ -23,3 +23,8 @@ test "a site's generators need their own names, and a speed that a governor can 
   expect complaint(`"g2"`, `"mains"`).contains("can't be named mains")
   expect complaint("50.2", "60").contains("generators[0].trim_hz")
 }
+
+test "a generator's figures have to agree with each other" {
+  expect complaint(`"step_kw": 120`, `"step_kw": 301`).contains("step_kw above its kw")
+  expect complaint(": 85", ": 11").contains("more when idle")
+}

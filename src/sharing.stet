@@ -1,0 +1,43 @@
+// Divides a load among the generators.
+import ./site
+import ./units { Watts }
+
+// What one set brings to the bus. Both are 0 for a set that isn't on it.
+pub data Offer { rating: Watts, limit: Watts } where limit <= rating
+
+// Each set takes a share in proportion to its rating. If that's more than its limit, as for a set
+// that has just joined, the others make up the rest in proportion to the room that they have left.
+pub fn divide(watts: Int, offers: [Offer]) -> List<Watts> {
+  require offers.size <= site.max_generators
+  require 0 <= watts <= offers.sum(offer => offer.limit)
+  claim result.size == offers.size and result.sum() == watts
+  claim every i in 0..offers.size { result[i] <= offers[i].limit }
+
+  fair = split(watts, offers.map(offer => offer.rating))
+  taken: List<Watts> = List.filled_by(offers.size, i => min(fair[i], offers[i].limit))
+  room: List<Watts> = List.filled_by(offers.size, i => offers[i].limit - taken[i])
+  extra = split(watts - taken.sum(), room)
+  List.filled_by(offers.size, i => taken[i] + extra[i])
+}
+
+// Splits `watts` in proportion to `sizes`, to the nearest watt that keeps the total exact.
+fn split(watts: Int, sizes: [Watts]) -> List<Watts> {
+  require sizes.size <= site.max_generators and 0 <= watts <= sizes.sum()
+  claim result.size == sizes.size and result.sum() == watts
+  claim every i in 0..sizes.size { result[i] <= sizes[i] }
+
+  whole = sizes.sum()
+  if whole == 0 { return sizes }
+
+  var shares = List<Watts>(), carry = 0
+  for at, size in sizes {
+    invariant shares.size == at and every i in 0..at { shares[i] <= sizes[i] }
+    invariant 0 <= carry < whole and shares.sum() * whole + carry == watts * sizes[..at].sum()
+
+    due = watts * size + carry
+    shares.push(due / whole)
+    carry = due % whole
+  }
+
+  shares
+}
