@@ -34,6 +34,10 @@ pub type Board {
   // **Balance.** The generators give exactly what the bus draws, unless the mains makes up the
   // rest.
   claim is_balanced(@mains, @generators, @bus_watts())
+  // **No needless shedding.** The bus carries every load that it can, and a load is dropped only
+  // if the battery can't carry it either.
+  claim is_bus_full(@mains, @generators, @loads)
+  claim every method { @loads.is_beyond_battery(old @loads.supplied, @battery) }
   // **Battery.** It has what the next tick will take from it, and room for what that will add.
   claim @loads.battery_watts() <= min(@battery.energy, @battery.rating.inverter_watts())
   claim @charging_watts <= @battery.wanted_watts()
@@ -69,6 +73,12 @@ spec fn recovers_within(before: [Generator], after: [Generator], ticks: Int) -> 
 spec fn is_balanced(mains: Mains, generators: [Generator], drawn: Int) -> Bool {
   generated = generators.sum(set => set.output)
   if mains is :closed { generated <= drawn } else { generated == drawn }
+}
+
+spec fn is_bus_full(mains: Mains, generators: [Generator], loads: Loads) -> Bool {
+  if loads.on_bus == loads.list.size { return true }
+  mains is not :closed
+    and loads.watts_between(0, loads.on_bus + 1) > generators.sum(set => set.limit())
 }
 
 // A site begins on the mains.
@@ -199,6 +209,7 @@ pub fn Board.refuel(edit self, index: Size) {
 
 pub fn Board.tick(edit self) {
   claim recovers_within(old @generators, @generators, ticks: 1)
+  claim @battery.energy == old @battery.energy - old @loads.battery_watts() + old @charging_watts
 
   if @mains is not :closed and common_trim(@generators) is some(trim) {
     @bus_wave = @bus_wave.after_tick(trim)
@@ -249,6 +260,8 @@ fn dispatch(
   require generators.size <= site.max_generators
   claim generators.size == old generators.size
   claim every i, set in generators { is_only_reloaded((old generators)[i], set) }
+  claim is_bus_full(mains, generators, loads)
+  claim loads.is_beyond_battery(old loads.supplied, battery)
   claim is_balanced(mains, generators, loads.bus_watts() + result)
   claim loads.battery_watts() <= min(battery.energy, battery.rating.inverter_watts())
   claim result <= battery.wanted_watts()

@@ -50,13 +50,23 @@ pub fn Loads.assign(edit self, capacity: Int, battery: Battery) {
   // **No needless shedding.** The bus stops only at a load that doesn't fit, and a load is dropped
   // only if the battery can't carry it either.
   claim @on_bus == @list.size or @watts_between(0, @on_bus + 1) > capacity
-  claim every rank in @supplied..old @supplied { not @can_bridge(@on_bus, rank, battery) }
+  claim @is_beyond_battery(old @supplied, battery)
 
   on_bus = @count_within(capacity)
   var supplied = max(@supplied, on_bus)
   while supplied > on_bus and not @can_bridge(on_bus, supplied - 1, battery) { supplied -= 1 }
   @on_bus = on_bus
   @supplied = supplied
+}
+
+// Each shed load among the first `count` would overload the inverter, or need more energy than the
+// battery has beyond its reserve.
+pub spec fn Loads.is_beyond_battery(self, count: Int, battery: Battery) -> Bool {
+  count <= @list.size and every rank in @supplied..count {
+    needed = @watts_between(@on_bus, rank + 1)
+    reserve = @watts_between(0, rank) * battery.rating.reserve_seconds * 10
+    needed > battery.rating.inverter_kw * 1_000 or needed + reserve > battery.energy
+  }
 }
 
 // Stops at the first load that doesn't fit, even if a later one would.
