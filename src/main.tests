@@ -1,13 +1,16 @@
 // These tests run the real main on a simulated network and clock.
 import tasks
-import server/scenarios { checkpoint, send_sigterm, write_bytes }
+import server/scenarios { checkpoint, send_sigterm, wait, write_bytes }
 
 const test_site: [u8] = embed "test_site.json"
 
-fn with_server(scenario: fn()) {
+// Time stands still in this server, except for `advance`.
+fn with_server(scenario: fn()) { with_flags(["--manual-clock"], scenario) }
+
+fn with_flags(flags: [Str], scenario: fn()) {
   scenarios.run(
     main,
-    settings: ["--listen", "127.0.0.1:8090", "--site", "site.json"],
+    settings: ["--listen", "127.0.0.1:8090", "--site", "site.json"] + flags,
     files: [("site.json", test_site)],
     scenario,
   )
@@ -247,6 +250,24 @@ test "sets that join ahead of a blackout carry the site through it" with scenari
   })
 }
 
+test "without --manual-clock, time passes by itself, and `advance` skips ahead" with scenarios {
+  with_flags([], () => {
+    order(["start g1"])
+    wait(4500ms)
+    expect status_of("generator g1").starts_with("state=starting ")
+    wait(500ms)
+    expect status_of("generator g1").starts_with("state=running ")
+
+    before = status_of("clock").trim_prefix("seconds=").to_float() else panic("it's a number")
+    order(["advance 100"])
+    wait(60s)
+    after = status_of("clock").trim_prefix("seconds=").to_float() else panic("it's a number")
+
+    // Each of the two requests in between took a tenth of a second.
+    expect (after - before).to_fixed(1) == "160.2"
+  })
+}
+
 test "time only goes forward, by whole ticks, and an hour at most" with scenarios {
   with_server(() => {
     for seconds in ["-1", "0.05", "3600.1", "soon", "99999999999999999999"] {
@@ -280,8 +301,8 @@ test "a misused command is refused, and anything else closes the connection" wit
   })
 }
 
-test "a shutdown doesn't wait for an idle client" with scenarios {
-  with_server(() => {
+test "a shutdown doesn't wait for an idle client, or for the clock" with scenarios {
+  with_flags([], () => {
     expect ask("loads")[0] == "ok 3"
     since = checkpoint()
     send_sigterm()

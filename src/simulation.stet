@@ -1,9 +1,11 @@
 // The state that all connections share. A command runs on a draft of it, which is dropped if the
 // command is refused.
 import shared_state { SharedState }
+import tasks
 import ./board { Board }
 import ./protocol { Command }
 import ./site { Site }
+import ./units
 
 pub shared port Shared = SharedState<Simulation>
 
@@ -27,6 +29,17 @@ pub fn Simulation.run(edit self, command: Command) {
     :close(name) => @board.close(@board.source_named(name))
     :open(name) => @board.open(@board.source_named(name))
     :advance(ticks) => for _ in 0..ticks { @tick() }
+  }
+}
+
+// Makes the simulation follow the real clock, until the server stops. Each tick is due at a fixed
+// time, so a stall is made up for afterward.
+pub fn keep_time() {
+  var due = Clock.monotonic()
+  loop {
+    due += 1s / units.ticks_per_second
+    if tasks.sleep(max(due - Clock.monotonic(), 0s)) is not :woke { return }
+    shared_state.change(Shared, (state, _) => state.tick())
   }
 }
 
