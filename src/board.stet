@@ -120,6 +120,14 @@ pub fn Board.is_closed(self, source: Source) -> Bool {
   }
 }
 
+// Whether the source is live, or is an engine that will be once it has started.
+pub fn Board.is_available(self, source: Source) -> Bool {
+  match source {
+    :mains => @mains is not :off
+    :generator(index) => index < @generators.size and @generators[index].engine is not :stopped
+  }
+}
+
 pub fn Board.source_named(self, name: Str) -> Source {
   if name == "mains" { return :mains }
   :generator(@generator_named(name) catch _ { fail Refusal.no_such_source })

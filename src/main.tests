@@ -250,6 +250,46 @@ test "sets that join ahead of a blackout carry the site through it" with scenari
   })
 }
 
+test "`sync` closes a breaker at the first tick that it's in step" with scenarios {
+  with_server(() => {
+    order(["trim g1 50.1", "start g1", "sync g1", "advance 9.7"])
+    expect status_of("generator g1").contains(" angle=-10.8 ")
+    expect status_of("generator g1").ends_with(" sync=waiting")
+    order(["advance 0.1"])
+    expect status_of("generator g1").starts_with("state=online ")
+    expect not status_of("generator g1").contains("sync")
+  })
+}
+
+test "`sync` waits for as long as the speeds differ" with scenarios {
+  with_server(() => {
+    order(["start g2", "sync g2", "advance 600"])
+    expect status_of("generator g2").ends_with(" sync=waiting")
+  })
+}
+
+test "of two waiting breakers, only the first to ask gets a dead bus" with scenarios {
+  with_server(() => {
+    order(["start g1", "start g2", "sync g2", "sync g1", "advance 10", "mains off"])
+    expect status_of("generator g2").starts_with("state=online ")
+    expect status_of("generator g1").ends_with(" sync=waiting")
+  })
+}
+
+test "opening a breaker or losing its source cancels a `sync`" with scenarios {
+  with_server(() => {
+    expect ask("sync g1") == ["err not_live"]
+    order(["trim g1 50.1", "start g1", "sync g1", each("open g1", "stop g1")])
+    order(["start g1", "advance 60"])
+    expect status_of("generator g1").starts_with("state=running ")
+
+    order(["trim g1 51", "open mains", "close g1", "advance 5", "sync mains"])
+    expect status_of("mains").ends_with(" sync=waiting")
+    order(["mains off", "mains on", "stop g1"])
+    expect status_of("mains") == "state=open"
+  })
+}
+
 test "without --manual-clock, time passes by itself, and `advance` skips ahead" with scenarios {
   with_flags([], () => {
     order(["start g1"])

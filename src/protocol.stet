@@ -17,6 +17,7 @@ pub type Command =
   | trim(generator: Text, speed: Millihertz)
   | refuel(generator: Text)
   | close(source: Text)
+  | sync(source: Text)
   | open(source: Text)
   | advance(Ticks)
 
@@ -30,6 +31,7 @@ pub const usages: List<Text> = [
   "trim GENERATOR HERTZ",
   "refuel GENERATOR",
   "close SOURCE",
+  "sync SOURCE",
   "open SOURCE",
   "advance SECONDS",
 ]
@@ -48,6 +50,7 @@ pub fn parse(line: [u8]) -> Request {
       :command(:trim(name, units.read_hertz(hertz) else fail Refusal.bad_number))
     ["refuel", name] => :command(:refuel(name))
     ["close", source] => :command(:close(source))
+    ["sync", source] => :command(:sync(source))
     ["open", source] => :command(:open(source))
     ["advance", seconds] => :command(:advance(parse_ticks(seconds) else fail Refusal.bad_number))
     [word, ..] if is_command(word) => fail Refusal.usage

@@ -1,6 +1,6 @@
 // The replies to the requests that only read. Each line is a kind, perhaps a name, and then fields
 // of the form key=value.
-import ./board { Board }
+import ./board { Board, Source }
 import ./generator { Generator }
 import ./loads { Loads }
 import ./protocol { Query }
@@ -21,9 +21,12 @@ fn status(simulation: Simulation) -> List<Text> {
   var lines: List<Text> = [
     "clock seconds={in_seconds(simulation.now)}",
     bus_line(board),
-    mains_line(board),
+    mains_line(board) + sync_field(simulation, :mains),
   ]
-  for set in board.generators { lines.push(generator_line(set, board.bus())) }
+  for index, set in board.generators {
+    lines.push(generator_line(set, board.bus()) + sync_field(simulation, :generator(index)))
+  }
+
   lines.push(battery_line(board))
   lines.push(dropped_line(board.loads))
   lines
@@ -60,6 +63,10 @@ fn generator_line(set: Generator, bus: Wave?) -> Text {
   }
 
   line
+}
+
+fn sync_field(simulation: Simulation, source: Source) -> Str {
+  if simulation.syncing.has(source) { " sync=waiting" } else { "" }
 }
 
 fn wave_fields(own: Wave) -> Text {

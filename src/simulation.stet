@@ -2,8 +2,9 @@
 // command is refused.
 import shared_state { SharedState }
 import tasks
-import ./board { Board }
+import ./board { Board, Source }
 import ./protocol { Command }
+import ./refusal { Refusal }
 import ./site { Site }
 import ./units
 
@@ -12,6 +13,8 @@ pub shared port Shared = SharedState<Simulation>
 pub type Simulation {
   pub readonly board: Board,
   pub readonly now: Int = 0,  // In ticks since the server started.
+  // The breakers that wait to close, oldest request first.
+  pub readonly syncing: List<Source> = [],
 }
 
 pub fn Simulation.new(plan: Site) -> Simulation { Simulation { board: Board(plan) } }
@@ -27,9 +30,20 @@ pub fn Simulation.run(edit self, command: Command) {
     :trim(name, speed) => @board.trim(@board.generator_named(name), speed)
     :refuel(name) => @board.refuel(@board.generator_named(name))
     :close(name) => @board.close(@board.source_named(name))
-    :open(name) => @board.open(@board.source_named(name))
+    :sync(name) => {
+      source = @board.source_named(name)
+      if not @board.is_available(source) { fail Refusal.not_live }
+      @syncing.push_unique(source)
+    }
+    :open(name) => {
+      source = @board.source_named(name)
+      @board.open(source)
+      @syncing.retain(waiting => waiting != source)
+    }
     :advance(ticks) => for _ in 0..ticks { @tick() }
   }
+
+  @close_waiting_breakers()
 }
 
 // Makes the simulation follow the real clock, until the server stops. Each tick is due at a fixed
@@ -46,4 +60,14 @@ pub fn keep_time() {
 fn Simulation.tick(edit self) {
   @now += 1
   @board.tick()
+  @close_waiting_breakers()
+}
+
+fn Simulation.close_waiting_breakers(edit self) {
+  for source in @syncing {
+    @board.close(source) catch _ {}  // It isn't up to speed or in step yet, so it goes on waiting.
+  }
+
+  // A request doesn't outlive its source, or a breaker could close long after it was forgotten.
+  @syncing.retain(source => @board.is_available(source) and not @board.is_closed(source))
 }
