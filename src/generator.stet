@@ -13,6 +13,16 @@ pub type Engine =
   | running(Wave)  // Its breaker is open, so it drifts by itself.
   | online         // Its breaker is closed, so it turns with the bus.
 
+// The word that callers see.
+pub fn Engine.state(self) -> Str {
+  match self {
+    :stopped => "stopped"
+    :starting(_) => "starting"
+    :running(_) => "running"
+    :online => "online"
+  }
+}
+
 pub type Generator {
   pub readonly rating: site.Generator,
   pub readonly engine: Engine = :stopped,

@@ -7,7 +7,7 @@ pub type Ticks = Int where 0 <= it <= units.ticks_per_hour
 
 pub type Request = query(Query) | command(Command)
 
-pub type Query = help | status | loads
+pub type Query = help | status | loads | events(after: Int)
 
 pub type Command =
   | cut_mains
@@ -25,6 +25,7 @@ pub const usages: List<Text> = [
   "help",
   "status",
   "loads",
+  "events [AFTER]",
   "mains off|on",
   "start GENERATOR",
   "stop GENERATOR",
@@ -42,6 +43,8 @@ pub fn parse(line: [u8]) -> Request {
     ["help"] => :query(:help)
     ["status"] => :query(:status)
     ["loads"] => :query(:loads)
+    ["events"] => :query(:events(0))
+    ["events", after] => :query(:events(after.parse_digits(10) else fail Refusal.bad_number))
     ["mains", "off"] => :command(:cut_mains)
     ["mains", "on"] => :command(:restore_mains)
     ["start", name] => :command(:start(name))

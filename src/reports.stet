@@ -13,6 +13,8 @@ pub fn answer(simulation: Simulation, query: Query) -> List<Text> {
     :help => protocol.usages
     :status => status(simulation)
     :loads => load_lines(simulation.board.loads)
+    :events(after) => simulation.journal.page_after(after)
+      .map(event => "event {event.id} seconds={in_seconds(event.at)} {event.what}")
   }
 }
 
@@ -47,12 +49,12 @@ fn mains_line(board: Board) -> Text {
 }
 
 fn generator_line(set: Generator, bus: Wave?) -> Text {
-  var line = "generator {set.rating.name} "
+  var line = "generator {set.rating.name} state={set.engine.state()}"
   line.add(match set.engine {
-    :stopped => "state=stopped"
-    :starting(ticks_left) => "state=starting ready_seconds={in_seconds(ticks_left)}"
-    :running(own) => "state=running {wave_fields(own)}{synchroscope(own, bus)}"
-    :online => "state=online kw={in_thousands(set.output)}"
+    :stopped => ""
+    :starting(ticks_left) => " ready_seconds={in_seconds(ticks_left)}"
+    :running(own) => " {wave_fields(own)}{synchroscope(own, bus)}"
+    :online => " kw={in_thousands(set.output)}"
   })
 
   line.add(

@@ -1,8 +1,9 @@
 // The state that all connections share. A command runs on a draft of it, which is dropped if the
 // command is refused.
-import shared_state { SharedState }
+import shared_state { SharedState, Visitor }
 import tasks
 import ./board { Board, Source }
+import ./journal { Journal }
 import ./protocol { Command }
 import ./refusal { Refusal }
 import ./site { Site }
@@ -12,14 +13,22 @@ pub shared port Shared = SharedState<Simulation>
 
 pub type Simulation {
   pub readonly board: Board,
+  pub readonly journal: Journal,
   pub readonly now: Int = 0,  // In ticks since the server started.
   // The breakers that wait to close, oldest request first.
   pub readonly syncing: List<Source> = [],
 }
 
-pub fn Simulation.new(plan: Site) -> Simulation { Simulation { board: Board(plan) } }
+pub fn Simulation.new(plan: Site) -> Simulation {
+  board = Board(plan)
+  Simulation { board, journal: Journal(board) }
+}
 
-pub fn share(plan: Site) -> SharedState<Simulation> { shared_state.new(Simulation(plan)) }
+fn Simulation.visit_tables(edit self, edit visitor: Visitor) { @journal.visit_tables(edit visitor) }
+
+pub fn share(plan: Site) -> SharedState<Simulation> {
+  shared_state.new(Simulation(plan), Simulation.visit_tables)
+}
 
 pub fn Simulation.run(edit self, command: Command) {
   match command {
@@ -43,7 +52,7 @@ pub fn Simulation.run(edit self, command: Command) {
     :advance(ticks) => for _ in 0..ticks { @tick() }
   }
 
-  @close_waiting_breakers()
+  @follow_up()
 }
 
 // Makes the simulation follow the real clock, until the server stops. Each tick is due at a fixed
@@ -60,12 +69,15 @@ pub fn keep_time() {
 fn Simulation.tick(edit self) {
   @now += 1
   @board.tick()
-  @close_waiting_breakers()
+  @follow_up()
 }
 
-fn Simulation.close_waiting_breakers(edit self) {
+// Records a change to the board, and closes the waiting breakers that it has brought into step.
+fn Simulation.follow_up(edit self) {
+  @journal.observe(@board, @now)
   for source in @syncing {
-    @board.close(source) catch _ {}  // It isn't up to speed or in step yet, so it goes on waiting.
+    @board.close(source) catch _ { continue }  // It isn't up to speed or in step yet.
+    @journal.observe(@board, @now)
   }
 
   // A request doesn't outlive its source, or a breaker could close long after it was forgotten.

@@ -8,7 +8,11 @@ import ./simulation { Shared }
 
 const max_line_size = 256
 
-pub const options: listener.Options = listener.Options { idle_timeout: 1h, shutdown_timeout: 4s }
+pub const options: listener.Options = listener.Options {
+  idle_timeout: 1h,
+  shutdown_timeout: 4s,
+  memory_per_connection: 256 << 10,  // A listing can have 1,000 lines.
+}
 
 pub fn handle_connection(edit connection: listener.Connection) {
   loop {
