@@ -1,0 +1,89 @@
+#!/usr/bin/env python3
+"""Runs the built server on the largest site that it accepts, with real sockets and a real clock."""
+import json
+import os
+import socket
+import subprocess
+import time
+from concurrent.futures import ThreadPoolExecutor
+
+PORT = int(os.environ["PORT"])
+COMMAND = [os.environ["PROGRAM"], "--listen", f"127.0.0.1:{PORT}", "--site", "site.json"]
+GENERATORS = [f"generator-{n:022}" for n in range(32)]
+LOADS = [f"load-{n:027}" for n in range(1000)]
+
+
+def write_site(loads):
+    rating = {
+        "kw": 100_000, "step_kw": 40_000, "start_seconds": 1, "trim_hz": 50,
+        "tank_litres": 1_000_000, "idle_litres_per_hour": 1, "full_litres_per_hour": 600_000,
+    }
+    site = {
+        "generators": [{"name": name, **rating} for name in GENERATORS],
+        "battery": {"kwh": 1_000_000, "inverter_kw": 100_000, "charger_kw": 100_000},
+        "loads": [{"name": name, "kw": 3_200} for name in loads],
+    }
+    with open("site.json", "w") as file:
+        json.dump(site, file)
+
+
+class Client:
+    def __init__(self):
+        self.stream = socket.create_connection(("127.0.0.1", PORT), timeout=60).makefile("rw")
+
+    def ask(self, command):
+        self.stream.write(command + "\n")
+        self.stream.flush()
+        words = self.stream.readline().split()
+        assert words[:1] == ["ok"], (command, words)
+        return [self.stream.readline() for _ in range(int(words[1]) if words[1:] else 0)]
+
+    def status(self, subject):
+        [line] = [line for line in self.ask("status") if line.startswith(subject + " ")]
+        return dict(word.split("=") for word in line.split() if "=" in word)
+
+
+def run_blackout():
+    operator = Client()
+    operator.ask("mains off")
+    assert operator.status("dropped")["names"] == ",".join(LOADS[31:])
+
+    # The engines start by the real clock.
+    for name in GENERATORS:
+        operator.ask(f"start {name}")
+    time.sleep(1.5)
+    assert operator.status(f"generator {GENERATORS[0]}")["state"] == "running"
+
+    # Each set has its own caller, and they all ask at once.
+    with ThreadPoolExecutor(len(GENERATORS)) as pool:
+        list(pool.map(lambda name: Client().ask(f"sync {name}"), GENERATORS))
+
+    operator.ask("advance 3600")
+    assert operator.status("dropped")["count"] == "0"
+    for name in GENERATORS:
+        assert operator.status(f"generator {name}")["kw"] == "100000"
+
+    monitors = [Client() for _ in range(100)]
+    with ThreadPoolExecutor(len(monitors)) as pool:
+        for query in ["loads", "events"]:
+            assert all(len(lines) == 1000 for lines in pool.map(lambda c: c.ask(query), monitors))
+
+    # Every tank runs dry in the second hour, and the battery takes over again.
+    operator.ask("advance 3600")
+    assert operator.status("bus")["state"] == "dead"
+    assert operator.status("dropped")["names"] == ",".join(LOADS[31:])
+
+
+write_site(LOADS + ["one-too-many"])
+refused = subprocess.run(COMMAND, capture_output=True, text=True, timeout=30)
+assert refused.returncode == 2 and "more than 1000 loads" in refused.stderr, refused
+
+write_site(LOADS)
+server = subprocess.Popen(COMMAND, stdout=subprocess.PIPE, text=True)
+try:
+    assert server.stdout.readline().startswith("listening on")
+    run_blackout()
+    server.terminate()
+    assert server.wait(timeout=10) == 0
+finally:
+    server.kill()
