@@ -18,3 +18,23 @@
 5. Power never comes from nowhere. The sources give exactly what the loads and the charger draw,
    and the battery never gives more than it holds.
 6. A refused command changes nothing.
+
+## Other rules
+- The grid is always at exactly 50 Hz. An engine comes up to speed half a turn from it, and then
+  follows its trim at 0.5 Hz a second.
+- Off the mains, the bus turns at the average of its sets' trims, weighted by their ratings. A trim
+  doesn't change a set's share of the load.
+- Sets share in proportion to their ratings. One that has just joined ramps up to its share.
+- Beside the mains, the generators carry all that they can, and the mains makes up the rest.
+- When a source drops out, the sets that remain take only what they can accept. The other loads move
+  to the battery or are shed, and come back in blocks.
+- Several loads come on together if they fit in one block. A load that's larger than the sets'
+  combined steps waits for another set or the mains.
+- A shed load comes back only on the bus, never on the battery.
+- The battery's reserve is also kept for the more important loads that are on the bus.
+- The battery charges only while every load is on the bus, with whatever power is left.
+- An engine stops when its tank is dry, and stays stopped after `refuel`.
+- A `sync` has no time limit and outlives its caller's connection. It's canceled if its engine stops
+  or its mains is cut. Waiting breakers are tried in the order that they were asked for.
+- Asking for what's already so, such as closing a closed breaker, is `ok` and changes nothing.
+- Requests are in lower case, and a blank line is an unknown command.

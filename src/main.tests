@@ -3,15 +3,17 @@ import tasks
 import server/scenarios { checkpoint, send_sigterm, wait, write_bytes }
 
 const test_site: [u8] = embed "test_site.json"
+const example_site: [u8] = embed "../site.json"
+const readme: [u8] = embed "../README.md"
 
 // Time stands still in this server, except for `advance`.
-fn with_server(scenario: fn()) { with_flags(["--manual-clock"], scenario) }
+fn with_server(scenario: fn()) { with_flags(["--manual-clock"], test_site, scenario) }
 
-fn with_flags(flags: [Str], scenario: fn()) {
+fn with_flags(flags: [Str], site_file: [u8], scenario: fn()) {
   scenarios.run(
     main,
     settings: ["--listen", "127.0.0.1:8090", "--site", "site.json"] + flags,
-    files: [("site.json", test_site)],
+    files: [("site.json", site_file)],
     scenario,
   )
 }
@@ -317,7 +319,7 @@ test "the events tell of loads that were dropped and restored between two polls"
 }
 
 test "without --manual-clock, time passes by itself, and `advance` skips ahead" with scenarios {
-  with_flags([], () => {
+  with_flags([], test_site, () => {
     order(["start g1"])
     wait(4500ms)
     expect status_of("generator g1").starts_with("state=starting ")
@@ -353,6 +355,25 @@ test "opening the mains breaker doesn't end a blackout" with scenarios {
   })
 }
 
+test "the README's blackout goes as it's written, and so does the way back" with scenarios {
+  with_flags(["--manual-clock"], example_site, () => {
+    text = readme.utf8_lossy()
+    section = (text.cut_text("## A blackout").1 else "").cut_text("## ").0
+    written = section.lines().filter_map(line => line.strip_prefix("    "))
+    var session = List<Text>()
+    for command in written.filter_map(line => line.strip_prefix("> ")) {
+      session.push("> {command}")
+      session.append(ask(command))
+    }
+
+    expect session.size > 0 and session.join("\n") == written.join("\n")
+
+    order(["mains on", "trim g1 50.05", "trim g2 50.05", "sync mains", "advance 30"])
+    order(["stop g1", "stop g2"])
+    expect supplies().all(supply => supply == "bus")
+  })
+}
+
 test "a misused command is refused, and anything else closes the connection" with scenarios {
   with_server(() => {
     expect ask("loads now") == ["err usage"]
@@ -368,7 +389,7 @@ test "a misused command is refused, and anything else closes the connection" wit
 }
 
 test "a shutdown doesn't wait for an idle client, or for the clock" with scenarios {
-  with_flags([], () => {
+  with_flags([], test_site, () => {
     expect ask("loads")[0] == "ok 3"
     since = checkpoint()
     send_sigterm()
