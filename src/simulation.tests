@@ -4,7 +4,7 @@ import ./reports
 
 const test_site: [u8] = embed "test_site.json"
 
-type Unit = mains | g1 | g2
+type Unit = mains | g1 | g2 | g3 | g4
 type Speed = Int where 49_850 <= it <= 50_150  // Near enough to come into step.
 type Pause = Int where 1 <= it <= 1_200
 
@@ -20,48 +20,127 @@ type Step =
   | open(Unit)
   | advance(Pause)
 
-fn Step.command(self) -> Command {
+// A site with fewer than four sets uses its own over again.
+fn Unit.name_on(self, board: Board) -> Text {
+  if self is :mains { return "mains" }
+  board.generators[(Int(self) - 1) % board.generators.size].rating.name
+}
+
+fn Step.command(self, board: Board) -> Command {
   match self {
     :cut => :cut_mains
     :restore => :restore_mains
-    :start(unit) => :start(unit.name)
-    :stop(unit) => :stop(unit.name)
-    :trim(unit, speed) => :trim(unit.name, speed)
-    :refuel(unit) => :refuel(unit.name)
-    :close(unit) => :close(unit.name)
-    :sync(unit) => :sync(unit.name)
-    :open(unit) => :open(unit.name)
+    :start(unit) => :start(unit.name_on(board))
+    :stop(unit) => :stop(unit.name_on(board))
+    :trim(unit, speed) => :trim(unit.name_on(board), speed)
+    :refuel(unit) => :refuel(unit.name_on(board))
+    :close(unit) => :close(unit.name_on(board))
+    :sync(unit) => :sync(unit.name_on(board))
+    :open(unit) => :open(unit.name_on(board))
     :advance(ticks) => :advance(ticks)
   }
 }
 
-// Begins with both engines running, so that a few steps can reach an interesting state.
-fn after(steps: [Step]) -> Simulation {
-  opening: List<Step> = [:trim(:g2, 50_050), :start(:g1), :start(:g2), :advance(100)]
-  var state = Simulation(json.decode<Site>(test_site))
-  for step in opening + steps {
-    state.run(step.command()) catch _ {}
-  }
+// ## Sites
 
+type Power = Int where 200 <= it <= 2_000
+type Percent = Int where 5 <= it <= 100
+type Few = Int where 1 <= it <= 10
+type Reserve = Int where 0 <= it <= 120
+
+data SetLayout { kw: Power, step_percent: Percent, start_seconds: Few, tank_litres: Few }
+
+// A generated site. Its tanks and its battery are small enough to run out within a few steps.
+data Layout {
+  sets: [SetLayout; 4],
+  load_percents: [Percent; 6],  // Each is of half the sets' combined rating.
+  battery_kwh: Few,
+  inverter_kw: Power,
+  charger_kw: Power,
+  reserve_seconds: Reserve,
+  begins_in_blackout: Bool,
+}
+
+fn SetLayout.rating(self, name: site.Name) -> site.Generator {
+  site.Generator {
+    name,
+    kw: @kw,
+    step_kw: (@kw * @step_percent).ceil_div(100),
+    start_seconds: @start_seconds,
+    trim_hz: 50.1,
+    tank_litres: @tank_litres,
+    idle_litres_per_hour: 10,
+    full_litres_per_hour: 10 + @kw / 10,
+  }
+}
+
+fn Layout.plan(self) -> Site {
+  combined_kw = @sets.sum(set => set.kw)
+  Site {
+    generators: List.filled_by(@sets.size, i => @sets[i].rating("g{i + 1}")),
+    battery: site.Battery {
+      kwh: @battery_kwh,
+      inverter_kw: @inverter_kw,
+      charger_kw: @charger_kw,
+      reserve_seconds: @reserve_seconds,
+    },
+    loads: List.filled_by(@load_percents.size, rank => site.Load {
+      name: "load-{rank}",
+      kw: (combined_kw * @load_percents[rank]).ceil_div(200),
+    }),
+  }
+}
+
+// Both engines are running, so that a few steps can reach an interesting state.
+fn two_running_sets() -> Simulation {
+  Simulation(json.decode<Site>(test_site))
+    .after([:trim(:g2, 50_050), :start(:g1), :start(:g2), :advance(100)])
+}
+
+// The last has only just joined, so it may still be ramping up to its share.
+fn four_sets_on_the_bus(layout: Layout) -> Simulation {
+  var state = Simulation(layout.plan())
+  for unit in Unit.all[1..] { state = state.after([:start(unit), :sync(unit)]) }
+  while not state.syncing.is_empty() { state.tick() }
+  expect state.board.generators.all(set => set.is_online())
+  if layout.begins_in_blackout { state.run(:cut_mains) }
   state
 }
+
+// A test that calls this runs once on each.
+fn each_site(layout: Layout) -> Simulation {
+  if each(false, true) { four_sets_on_the_bus(layout) } else { two_running_sets() }
+}
+
+fn Simulation.attempt(edit self, step: Step) {
+  @run(step.command(@board)) catch _ {}
+}
+
+fn Simulation.after(self, steps: [Step]) -> Simulation {
+  var state = copy self
+  for step in steps { state.attempt(step) }
+  state
+}
+
+// ## Rules
 
 fn Simulation.everything(self) -> List<Text> {
   reports.answer(self, :status) + reports.answer(self, :loads) + reports.answer(self, :events(0))
 }
 
-test "a refused command changes nothing" (steps: List<Step>, last: Step) {
-  var state = after(steps)
+test "a refused command changes nothing" (layout: Layout, steps: List<Step>, last: Step) {
+  var state = each_site(layout).after(steps)
   before = state.everything()
-  state.run(last.command()) catch _ { expect state.everything() == before }
+  state.run(last.command(state.board)) catch _ { expect state.everything() == before }
 }
 
 test "it makes no difference how a wait is divided" (
+  layout: Layout,
   steps: List<Step>,
   first: Pause,
   second: Pause,
 ) {
-  whole = after(steps)
+  whole = each_site(layout).after(steps)
   var at_once = copy whole, in_parts = copy whole
   at_once.run(:advance(first + second))
   in_parts.run(:advance(first))
@@ -69,8 +148,11 @@ test "it makes no difference how a wait is divided" (
   expect at_once.everything() == in_parts.everything()
 }
 
-test "a caller who follows the events knows what feeds each load" (steps: List<Step>) {
-  state = after(steps)
+test "a caller who follows the events knows what feeds each load" (
+  layout: Layout,
+  steps: List<Step>,
+) {
+  state = each_site(layout).after(steps)
   events = state.journal.page_after(0).map(event => event.what)
   for rank, load in state.board.loads.list {
     prefix = "load {load.name} supply="
@@ -79,8 +161,12 @@ test "a caller who follows the events knows what feeds each load" (steps: List<S
   }
 }
 
-test "the battery drops its next load just when it said it would" (steps: List<Step>) {
-  var state = after(steps + [:stop(:g1), :stop(:g2), :cut])
+test "the battery drops its next load just when it said it would" (
+  layout: Layout,
+  steps: List<Step>,
+) {
+  var state =
+    each_site(layout).after(steps + [:stop(:g1), :stop(:g2), :stop(:g3), :stop(:g4), :cut])
   forecast = state.board.loads.ticks_until_shed(state.board.battery) else return
   supplied = state.board.loads.supplied
   state.run(:advance(forecast - 1))
@@ -103,7 +189,23 @@ test "two sets on the bus settle at shares that match their ratings" (steps: Lis
     :sync(:g2),
     :advance(600),
   ]
-  board = after(steps + joining).board
+  board = two_running_sets().after(steps + joining).board
   expect board.loads.on_bus == 3
   expect (board.generators[0].output - 2 * board.generators[1].output).abs() <= 2
+}
+
+test "a set gives less than its share only while it can accept no more" (
+  layout: Layout,
+  steps: List<Step>,
+) {
+  var state = four_sets_on_the_bus(layout)
+  for step in steps {
+    state.attempt(step)
+    online = state.board.generators.filter(set => set.is_online())
+    generated = online.sum(set => set.output)
+    combined_kw = online.sum(set => set.rating.kw)
+    for set in online {
+      expect set.output >= min(generated * set.rating.kw / combined_kw, set.ceiling)
+    }
+  }
 }
