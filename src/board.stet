@@ -136,11 +136,17 @@ pub fn Board.source_named(self, name: Str) -> Source {
 // ## The mains
 
 pub fn Board.cut_mains(edit self) {
+  claim @mains is :off
+  claim if old @mains is :off { identical(self, old self) }
+
+  if @mains is :off { return }
   @mains = :off
   @charging_watts = dispatch(@mains, @battery, edit @generators, edit @loads)
 }
 
 pub fn Board.restore_mains(edit self) {
+  claim if old @mains is :off { @mains is :open } else { identical(self, old self) }
+
   if @mains is :off { @mains = :open }
 }
 
@@ -152,6 +158,7 @@ pub fn Board.close(edit self, source: Source) {
     == (old @wave_of(source) is some(own)
       and (if old @bus() is some(bus) { wave.are_in_step(own, bus) }))
   claim if succeeds { @is_closed(source) } else { identical(self, old self) }
+  claim if old @is_closed(source) { succeeds and identical(self, old self) }
 
   incoming = @wave_of(source) else fail Refusal.not_live
   if @is_closed(source) { return }
@@ -170,6 +177,7 @@ pub fn Board.close(edit self, source: Source) {
 
 pub fn Board.open(edit self, source: Source) {
   claim not @is_closed(source)
+  claim if not old @is_closed(source) { identical(self, old self) }
 
   if not @is_closed(source) { return }
   match source {
@@ -190,13 +198,17 @@ pub fn Board.generator_named(self, name: Str) -> Size {
 
 pub fn Board.start(edit self, index: Size) {
   require index < @generators.size
+  claim if old @is_available(:generator(index)) { succeeds and identical(self, old self) }
 
   @generators[index].start()
 }
 
 pub fn Board.stop(edit self, index: Size) {
   require index < @generators.size
+  claim @generators[index].engine is :stopped
+  claim if old @generators[index].engine is :stopped { identical(self, old self) }
 
+  if @generators[index].engine is :stopped { return }
   @generators[index].stop()
   @charging_watts = dispatch(@mains, @battery, edit @generators, edit @loads)
 }
@@ -259,6 +271,7 @@ fn common_trim(generators: [Generator]) -> Millihertz? {
 
 // Decides what feeds each load and what each set gives, and returns what the charger may draw.
 // The generators carry all that they can, so that the mains can be opened without a bump.
+// It lowers the limits that it shares by, so a second call can move load. Call it only on a change.
 fn dispatch(
   mains: Mains,
   battery: Battery,

@@ -35,6 +35,7 @@ pub type Generator {
   claim @output <= @ceiling <= min(@rating.watts(), @output + @rating.step_watts())
   claim @ceiling >= @rating.step_watts()
   claim @engine is :online or @output == 0
+  claim if @fuel == 0 { @engine is :stopped }
 
 // A set begins stopped, with a full tank.
 pub fn Generator.new(rating: site.Generator) -> Generator {
@@ -99,12 +100,12 @@ pub fn Generator.set_trim(edit self, trim: Millihertz) { @trim = trim }
 pub fn Generator.refuel(edit self) { @fuel = @rating.tank() }
 
 pub fn Generator.tick(edit self) {
-  // **Fuel.** A turning engine always burns some, and none turns on an empty tank.
+  // **Fuel.** A turning engine always burns some.
   claim if old @engine is :stopped { @fuel == old @fuel } else { @fuel < old @fuel or @fuel == 0 }
-  claim if @fuel == 0 { @engine is :stopped }
 
-  @fuel -= min(@burn_rate(), @fuel)
-  if @fuel == 0 { return @stop() }
+  burned = min(@burn_rate(), @fuel)
+  if burned == @fuel { @stop() }
+  @fuel -= burned
 
   recovered = @ceiling + @rating.step_watts() / recovery_ticks
   @ceiling = min(recovered, min(@output + @rating.step_watts(), @rating.watts()))

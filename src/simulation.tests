@@ -209,3 +209,66 @@ test "a set gives less than its share only while it can accept no more" (
     }
   }
 }
+
+// Every command that asks for what's already so.
+fn Simulation.needless_commands(self) -> List<Command> {
+  var commands: List<Command> = [
+    :advance(0),
+    if @board.mains is :off { :cut_mains } else { :restore_mains },
+  ]
+  for set in @board.generators {
+    name = set.rating.name
+    commands.push(if set.engine is :stopped { :stop(name) } else { :start(name) })
+    commands.push(:trim(name, set.trim))
+    if set.fuel == set.rating.tank() { commands.push(:refuel(name)) }
+  }
+
+  for unit in Unit.all {
+    name = unit.name_on(@board)
+    source = @board.source_named(name)
+    is_closed = @board.is_closed(source)
+    if is_closed { commands.push(:close(name)) }
+    commands.push(if is_closed or @syncing.has(source) { :sync(name) } else { :open(name) })
+  }
+
+  commands
+}
+
+test "asking for what's already so is ok, and changes nothing" (layout: Layout, steps: List<Step>) {
+  var state = each_site(layout)
+  for step in steps {
+    state.attempt(step)
+    for command in state.needless_commands() {
+      var asked = copy state
+      asked.run(command)
+      expect (command, asked.board, asked.syncing) == (command, state.board, state.syncing)
+      expect asked.journal.page_after(0) == state.journal.page_after(0)
+    }
+  }
+}
+
+// While a set ramps up, the others' limits fall with their load. Dividing the load again by those
+// new limits would move some of it.
+test "a second `mains off` or `stop` doesn't move load between the sets" {
+  var state = four_sets_on_the_bus(Layout {
+    sets: [
+      SetLayout { kw: 200, step_percent: 16, start_seconds: 1, tank_litres: 1 },
+      SetLayout { kw: 200, step_percent: 5, start_seconds: 1, tank_litres: 1 },
+      SetLayout { kw: 200, step_percent: 12, start_seconds: 1, tank_litres: 1 },
+      SetLayout { kw: 200, step_percent: 5, start_seconds: 8, tank_litres: 1 },
+    ],
+    load_percents: [5, 5, 5, 5, 5, 5],
+    battery_kwh: 1,
+    inverter_kw: 200,
+    charger_kw: 200,
+    reserve_seconds: 0,
+    begins_in_blackout: true,
+  })
+
+  repeated: Step = each(:cut, :stop(:g2))
+  state.attempt(repeated)
+  for _ in 0..100 {
+    state.tick()
+    expect state.after([repeated]).board == state.board
+  }
+}
