@@ -278,6 +278,20 @@ test "of two waiting breakers, only the first to ask gets a dead bus" with scena
   })
 }
 
+test "a waiting breaker closes as soon as the mains pulls the bus into step with it"
+    with scenarios {
+  with_server(() => {
+    order(["mains off", "trim g1 50.1", "trim g2 49.95", "start g2", "advance 10"])
+    order(["start g1", "advance 5", "close g1", "mains on"])
+
+    // g2 asks first, but it's too slow for the bus until the mains has joined.
+    order(["sync g2", "sync mains", "advance 5"])
+    events = ask("events")
+    expect events.any(event => event.ends_with(" seconds=19.8 mains state=closed"))
+    expect events.any(event => event.ends_with(" seconds=19.8 generator g2 state=online"))
+  })
+}
+
 test "opening a breaker or losing its source cancels a `sync`" with scenarios {
   with_server(() => {
     expect ask("sync g1") == ["err not_live"]

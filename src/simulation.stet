@@ -75,11 +75,21 @@ fn Simulation.tick(edit self) {
 // Records a change to the board, and closes the waiting breakers that it has brought into step.
 fn Simulation.follow_up(edit self) {
   @journal.observe(@board, @now)
-  for source in @syncing {
-    @board.close(source) catch _ { continue }  // It isn't up to speed or in step yet.
-    @journal.observe(@board, @now)
-  }
+
+  // The mains pulls the bus along as it joins, which can suit a breaker that was already tried.
+  while close_first_ready(edit @board, @syncing) { @journal.observe(@board, @now) }
 
   // A request doesn't outlive its source, or a breaker could close long after it was forgotten.
   @syncing.retain(source => @board.is_available(source) and not @board.is_closed(source))
+}
+
+// Returns false if none of them is both open and able to close.
+fn close_first_ready(edit board: Board, waiting: [Source]) -> Bool {
+  for source in waiting {
+    if board.is_closed(source) { continue }
+    board.close(source) catch _ { continue }  // It isn't up to speed or in step yet.
+    return true
+  }
+
+  false
 }

@@ -272,3 +272,18 @@ test "a second `mains off` or `stop` doesn't move load between the sets" {
     expect state.after([repeated]).board == state.board
   }
 }
+
+test "a breaker waits only while its source is available and `close` would be refused" (
+  layout: Layout,
+  steps: List<Step>,
+) {
+  var state = each_site(layout)
+  for step in steps {
+    state.attempt(step)
+    var board = copy state.board
+    for source in state.syncing {
+      expect board.is_available(source)
+      expect board.close(source) fails _
+    }
+  }
+}
