@@ -27,6 +27,8 @@ pub type Board {
   // **Synchronizing.** A breaker never joins two live sources that are out of step.
   claim every method { joins_only_in_step(old self, self) }
   claim if @mains is :closed { @bus_wave == wave.grid }
+  // **No jumps.** A speed or a phase changes only with time, or as sources that are in step join.
+  claim every method except [tick] { keeps_waves(old self, self) }
   // **Blocks.** Nothing overloads a set or gives it more than its step at once, and it can accept
   // more only as time passes.
   claim every method { loads_gently(old @generators, @generators) }
@@ -53,6 +55,22 @@ spec fn joins_only_in_step(before: Board, after: Board) -> Bool {
       }
     }
   }
+}
+
+// A live bus keeps its wave unless the mains joins, and a dead one takes the joining set's. A set
+// that leaves takes the bus's wave with it. This reads the fields, since `close` uses `wave_of`.
+spec fn keeps_waves(before: Board, after: Board) -> Bool {
+  was_live = before.mains is :closed or before.generators.any(set => set.engine is :online)
+  after.generators.size == before.generators.size
+    and (if was_live and after.mains is not :closed { after.bus_wave == before.bus_wave })
+    and every i, set in after.generators {
+      was = before.generators[i].engine
+      match set.engine {
+        :stopped | :starting(_) => true
+        :running(own) => was == :running(own) or (was is :online and own == before.bus_wave)
+        :online => was_live or was == :running(after.bus_wave)
+      }
+    }
 }
 
 spec fn loads_gently(before: [Generator], after: [Generator]) -> Bool {
@@ -103,6 +121,13 @@ pub fn Board.bus(self) -> Wave? {
 
 // Returns none if the source isn't live.
 pub fn Board.wave_of(self, source: Source) -> Wave? {
+  // The sync claim and `close` both call this, so a slip here would fool them alike.
+  claim if @is_closed(source) { result == @bus_wave }
+  claim if source is :mains and @mains is :open { result == Wave { millihertz: 50_000, phase: 0 } }
+  claim if source is :generator(i) and @generators.get(i)?.engine is some(:running(own)) {
+    result == own
+  }
+
   match source {
     :mains => if @mains is :off { none } else { wave.grid }
     :generator(index) => match (try @generators.get(index)).engine {
@@ -231,6 +256,13 @@ pub fn Board.tick(edit self) {
   claim recovers_within(old @generators, @generators, ticks: 1)
   claim @battery.energy == old @battery.energy - old @loads.battery_watts() + old @charging_watts
 
+  // **Drift.** An open set follows its own trim, and a bus that's off the mains follows its sets'.
+  claim every i, set in @generators { generator.turns_for_a_tick((old @generators)[i], set) }
+  claim @mains == old @mains
+  claim if @mains is not :closed and old @bus() is some(was) {
+    wave.drifts(was, @bus_wave, average_trim(old @generators))
+  }
+
   if @mains is not :closed and common_trim(@generators) is some(trim) {
     @bus_wave = @bus_wave.after_tick(trim)
   }
@@ -245,18 +277,30 @@ fn tick_each(edit generators: List<Generator>) {
   claim every i, set in generators {
     set.rating == (old generators)[i].rating
       and set.output <= (old generators)[i].output
-      and (if set.is_online() { (old generators)[i].is_online() })
+      and generator.turns_for_a_tick((old generators)[i], set)
   }
 
   for edit set in generators { set.tick() }
 }
 
+spec fn online_kw(set: Generator) -> Int {
+  if set.engine is :online { set.rating.kw } else { 0 }
+}
+
+spec fn average_trim(generators: [Generator]) -> Int {
+  generators.sum(set => online_kw(set) * set.trim) / max(generators.sum(set => online_kw(set)), 1)
+}
+
 // The speed that the sets on the bus settle at, where a larger set pulls harder.
 fn common_trim(generators: [Generator]) -> Millihertz? {
   require generators.size <= site.max_generators
+  claim (result is not none) == generators.any(set => set.is_online())
+  claim if result is some(trim) { trim == average_trim(generators) }
 
   var weight = 0, total = 0
-  for set in generators {
+  for at, set in generators {
+    invariant weight == generators[..at].sum(done => online_kw(done))
+    invariant total == generators[..at].sum(done => online_kw(done) * done.trim)
     invariant 48_000 * weight <= total <= 52_000 * weight
 
     if not set.is_online() { continue }

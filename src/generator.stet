@@ -102,6 +102,7 @@ pub fn Generator.refuel(edit self) { @fuel = @rating.tank() }
 pub fn Generator.tick(edit self) {
   // **Fuel.** A turning engine always burns some.
   claim if old @engine is :stopped { @fuel == old @fuel } else { @fuel < old @fuel or @fuel == 0 }
+  claim turns_for_a_tick(old self, self)
 
   burned = min(@burn_rate(), @fuel)
   if burned == @fuel { @stop() }
@@ -117,5 +118,17 @@ pub fn Generator.tick(edit self) {
       :running(wave.at_start(@trim))
     }
     :running(own) => @engine = :running(own.after_tick(@trim))
+  }
+}
+
+// An engine comes up to speed on time, half a turn from the grid, and then drifts. Time never
+// starts one or closes its breaker, and stops one only when its tank is dry.
+pub spec fn turns_for_a_tick(before: Generator, after: Generator) -> Bool {
+  if after.fuel == 0 { return after.engine is :stopped }
+  match before.engine {
+    :stopped | :online => after.engine == before.engine
+    :starting(ticks) if ticks > 1 => after.engine is :starting(left) and left == ticks - 1
+    :starting(_) => after.engine == :running(Wave { millihertz: before.trim, phase: 180_000 })
+    :running(was) => after.engine is :running(now) and wave.drifts(was, now, before.trim)
   }
 }

@@ -156,6 +156,17 @@ test "the mains can't come back onto a bus that has drifted" with scenarios {
   })
 }
 
+test "a set that leaves the bus keeps the bus's speed and phase" with scenarios {
+  with_server(() => {
+    order([
+      "mains off", "trim g1 50.2", "start g1", "advance 5", "close g1", "advance 1", "open g1",
+    ])
+    expect status_of("generator g1").starts_with("state=running hz=50.2 phase=-108 ")
+    order(["mains on", "close mains"])
+    expect ask("close g1") == ["err speed_mismatch"]
+  })
+}
+
 test "sets on the bus turn at their average trim, weighted by size" with scenarios {
   with_server(() => {
     order(["mains off", "trim g2 50", "start g1", "start g2", "advance 10", "close g1", "close g2"])

@@ -26,8 +26,17 @@ pub const grid = Wave { millihertz: 50_000, phase: 0 }
 // An engine comes up to speed half a turn from the grid.
 pub fn at_start(millihertz: Millihertz) -> Wave { Wave { millihertz, phase: half_turn } }
 
+// In a tick, each millihertz over 50 Hz gains 0.036 degrees on the grid, and the speed moves 0.05
+// Hz toward `target` or reaches it. Like `are_in_step`, this repeats the numbers on purpose.
+pub spec fn drifts(before: Wave, after: Wave, target: Int) -> Bool {
+  after.phase == (before.phase + (before.millihertz - 50_000) * 36).floor_mod(360_000)
+    and after.millihertz == max(before.millihertz - 50, min(target, before.millihertz + 50))
+}
+
 // The wave a tick later, with a governor that aims for `target`.
 pub fn Wave.after_tick(self, target: Millihertz) -> Wave {
+  claim drifts(self, result, target)
+
   change = (target - @millihertz).clamp(-max_millihertz_per_tick, max_millihertz_per_tick)
   Wave {
     millihertz: @millihertz + change,
