@@ -27,6 +27,8 @@ pub fn Battery.reserve_for(self, watts: units.TotalWatts) -> Int {
 
 // What the charger would draw over the next tick.
 pub fn Battery.wanted_watts(self) -> Watts {
+  claim result == min(@rating.charger_kw * 1_000, @rating.kwh * 36_000_000 - @energy)
+
   min(@rating.charger_watts(), @rating.capacity() - @energy)
 }
 

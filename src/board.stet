@@ -43,6 +43,12 @@ pub type Board {
   // **Battery.** It has what the next tick will take from it, and room for what that will add.
   claim @loads.battery_watts() <= min(@battery.energy, @battery.rating.inverter_watts())
   claim @charging_watts <= @battery.wanted_watts()
+  // **Charger.** It gets what's left once every load is on the bus, so the battery never charges
+  // while it carries a load or one is dark.
+  claim charges_last(@mains, @generators, @loads, @battery, @charging_watts)
+  claim if @charging_watts > 0 {
+    @loads.battery_watts() == 0 and @loads.supplied == @loads.list.size
+  }
 
 // Any two sources that are on the bus after a change were live and in step before it.
 spec fn joins_only_in_step(before: Board, after: Board) -> Bool {
@@ -97,6 +103,18 @@ spec fn is_bus_full(mains: Mains, generators: [Generator], loads: Loads) -> Bool
   if loads.on_bus == loads.list.size { return true }
   mains is not :closed
     and loads.watts_between(0, loads.on_bus + 1) > generators.sum(set => set.limit())
+}
+
+spec fn charges_last(
+  mains: Mains,
+  generators: [Generator],
+  loads: Loads,
+  battery: Battery,
+  watts: Int,
+) -> Bool {
+  if loads.on_bus < loads.list.size { return watts == 0 }
+  watts == battery.wanted_watts()
+    or (mains is not :closed and loads.bus_watts() + watts >= generators.sum(set => set.limit()))
 }
 
 // A site begins on the mains.
@@ -330,6 +348,7 @@ fn dispatch(
   claim is_balanced(mains, generators, loads.bus_watts() + result)
   claim loads.battery_watts() <= min(battery.energy, battery.rating.inverter_watts())
   claim result <= battery.wanted_watts()
+  claim charges_last(mains, generators, loads, battery, result)
 
   offers = generators.map(set => offer_of(set))
   offered = offers.sum(offer => offer.limit)

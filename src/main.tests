@@ -94,6 +94,18 @@ test "the battery recharges from the bus, and stops when it's full" with scenari
   })
 }
 
+test "the battery doesn't charge while it carries a load, even with power to spare" with scenarios {
+  with_flags(
+    ["--manual-clock"],
+    test_site.replace(`"inverter_kw": 300`, `"inverter_kw": 450`),
+    () => {
+      order(["mains off", "start g1", "advance 5", "close g1", "advance 10"])
+      expect supplies() == ["bus", "bus", "battery"]
+      expect status_of("bus").ends_with(" kw=300 accepts_kw=100")
+    },
+  )
+}
+
 test "an engine starts, drifts, follows its trim and burns fuel" with scenarios {
   with_server(() => {
     order(["start g2", "advance 4"])
