@@ -49,6 +49,12 @@ pub type Board {
   claim if @charging_watts > 0 {
     @loads.battery_watts() == 0 and @loads.supplied == @loads.list.size
   }
+  // **Stores.** Only time changes the battery's energy, and only time or `refuel` a tank's fuel.
+  claim every method { @battery.rating == old @battery.rating }
+  claim every method except [tick] { @battery.energy == old @battery.energy }
+  claim every method except [tick, refuel] {
+    every i, set in @generators { set.fuel == (old @generators)[i].fuel }
+  }
 
 // Any two sources that are on the bus after a change were live and in step before it.
 spec fn joins_only_in_step(before: Board, after: Board) -> Bool {
@@ -264,6 +270,10 @@ pub fn Board.trim(edit self, index: Size, speed: Millihertz) {
 
 pub fn Board.refuel(edit self, index: Size) {
   require index < @generators.size
+  claim every i, set in @generators {
+    set.fuel
+      == if i == index { set.rating.tank_litres * 36_000_000 } else { (old @generators)[i].fuel }
+  }
 
   @generators[index].refuel()
 }
@@ -273,6 +283,7 @@ pub fn Board.refuel(edit self, index: Size) {
 pub fn Board.tick(edit self) {
   claim recovers_within(old @generators, @generators, ticks: 1)
   claim @battery.energy == old @battery.energy - old @loads.battery_watts() + old @charging_watts
+  claim every i, set in @generators { generator.burns_for_a_tick((old @generators)[i], set) }
 
   // **Drift.** An open set follows its own trim, and a bus that's off the mains follows its sets'.
   claim every i, set in @generators { generator.turns_for_a_tick((old @generators)[i], set) }
@@ -295,6 +306,7 @@ fn tick_each(edit generators: List<Generator>) {
   claim every i, set in generators {
     set.rating == (old generators)[i].rating
       and set.output <= (old generators)[i].output
+      and generator.burns_for_a_tick((old generators)[i], set)
       and generator.turns_for_a_tick((old generators)[i], set)
   }
 
@@ -367,6 +379,7 @@ fn dispatch(
 spec fn is_only_reloaded(before: Generator, after: Generator) -> Bool {
   after.rating == before.rating
     and after.engine == before.engine
+    and after.fuel == before.fuel
     and after.ceiling <= before.ceiling
 }
 

@@ -102,6 +102,7 @@ pub fn Generator.refuel(edit self) { @fuel = @rating.tank() }
 pub fn Generator.tick(edit self) {
   // **Fuel.** A turning engine always burns some.
   claim if old @engine is :stopped { @fuel == old @fuel } else { @fuel < old @fuel or @fuel == 0 }
+  claim burns_for_a_tick(old self, self)
   claim turns_for_a_tick(old self, self)
 
   burned = min(@burn_rate(), @fuel)
@@ -119,6 +120,15 @@ pub fn Generator.tick(edit self) {
     }
     :running(own) => @engine = :running(own.after_tick(@trim))
   }
+}
+
+// A tank never gains, and its use rises evenly from the idle figure to the full one.
+pub spec fn burns_for_a_tick(before: Generator, after: Generator) -> Bool {
+  rating = before.rating
+  idle_part = rating.idle_litres_per_hour * (rating.kw * 1_000 - before.output)
+  full_part = rating.full_litres_per_hour * before.output
+  burned = if before.engine is :stopped { 0 } else { (idle_part + full_part) / rating.kw }
+  after.fuel <= before.fuel and after.fuel == max(before.fuel - burned, 0)
 }
 
 // An engine comes up to speed on time, half a turn from the grid, and then drifts. Time never
