@@ -36,6 +36,9 @@ pub type Board {
   // **Balance.** The generators give exactly what the bus draws, unless the mains makes up the
   // rest.
   claim is_balanced(@mains, @generators, @bus_watts())
+  // **Priority.** The loads stay in the order that `new` took from the site file, which is the
+  // order that `loads.shedding_follows_priority` is about.
+  claim every method { @loads.list == old @loads.list }
   // **No needless shedding.** The bus carries every load that it can, and a load is dropped only
   // if the battery can't carry it either.
   claim is_bus_full(@mains, @generators, @loads)
@@ -123,8 +126,18 @@ spec fn charges_last(
     or (mains is not :closed and loads.bus_watts() + watts >= generators.sum(set => set.limit()))
 }
 
+// The board has just the site file's equipment, in the file's order.
+pub spec fn Board.is_built_to(self, plan: Site) -> Bool {
+  @loads.list == plan.loads
+    and @battery.rating == plan.battery
+    and @generators.size == plan.generators.size
+    and every i, set in @generators { set.rating == plan.generators[i] }
+}
+
 // A site begins on the mains.
 pub fn Board.new(plan: Site) -> Board {
+  claim result.is_built_to(plan) and result.mains is :closed
+
   var generators = plan.generators.map(rating => Generator(rating)), loads = Loads(plan.loads)
   battery = Battery(plan.battery)
   charging_watts = dispatch(:closed, battery, edit generators, edit loads)
@@ -355,6 +368,7 @@ fn dispatch(
   require generators.size <= site.max_generators
   claim generators.size == old generators.size
   claim every i, set in generators { is_only_reloaded((old generators)[i], set) }
+  claim loads.list == old loads.list
   claim is_bus_full(mains, generators, loads)
   claim loads.is_beyond_battery(old loads.supplied, battery)
   claim is_balanced(mains, generators, loads.bus_watts() + result)

@@ -19,6 +19,8 @@ pub fn Loads.new(list: [Load]) -> Loads {
 }
 
 pub fn Loads.supply(self, rank: Size) -> Supply {
+  claim (result is :bus) == (rank < @on_bus) and (result is :shed) == (rank >= @supplied)
+
   if rank < @on_bus { :bus } else if rank < @supplied { :battery } else { :shed }
 }
 
@@ -26,6 +28,7 @@ pub fn Loads.supply(self, rank: Size) -> Supply {
 pub proof fn shedding_follows_priority(loads: Loads, higher: Size, lower: Size) {
   require higher < lower
   claim if loads.supply(higher) is :shed { loads.supply(lower) is :shed }
+  claim if loads.supply(lower) is :bus { loads.supply(higher) is :bus }
 }
 
 // What the loads of these ranks draw together.

@@ -17,11 +17,17 @@ pub type Simulation {
   pub readonly now: Int = 0,  // In ticks since the server started.
   // The breakers that wait to close, oldest request first.
   pub readonly syncing: List<Source> = [],
+  plan: ProofOnly<Site>,
 }
+  // **The site file.** No command changes the equipment or the priority order.
+  claim @board.is_built_to(@plan)
+  claim every method { @plan == old @plan }
 
 pub fn Simulation.new(plan: Site) -> Simulation {
+  claim result.board.is_built_to(plan)
+
   board = Board(plan)
-  Simulation { board, journal: Journal(board) }
+  Simulation { board, journal: Journal(board), plan: proof_only(plan) }
 }
 
 fn Simulation.visit_tables(edit self, edit visitor: Visitor) { @journal.visit_tables(edit visitor) }
