@@ -43,6 +43,9 @@ pub type Board {
   // if the battery can't carry it either.
   claim is_bus_full(@mains, @generators, @loads)
   claim every method { @loads.is_beyond_battery(old @loads.supplied, @battery) }
+  // A set's limit falls with its load, so a needless drop could leave the bus looking full. This
+  // goes by the limits from before the change.
+  claim every method { uses_all_it_had(old @generators, @generators, @loads) }
   // **Battery.** It has what the next tick will take from it, and room for what that will add.
   claim @loads.battery_watts() <= min(@battery.energy, @battery.rating.inverter_watts())
   claim @charging_watts <= @battery.wanted_watts()
@@ -112,6 +115,43 @@ spec fn is_bus_full(mains: Mains, generators: [Generator], loads: Loads) -> Bool
   if loads.on_bus == loads.list.size { return true }
   mains is not :closed
     and loads.watts_between(0, loads.on_bus + 1) > generators.sum(set => set.limit())
+}
+
+spec fn uses_all_it_had(before: [Generator], after: [Generator], loads: Loads) -> Bool {
+  if loads.on_bus == loads.list.size { return true }
+  loads.watts_between(0, loads.on_bus + 1) > earlier_limits(before, after)
+}
+
+// What the sets that are now on the bus could have given before the change.
+spec fn earlier_limits(before: [Generator], after: [Generator]) -> Int {
+  if after.size != before.size { return 0 }
+  range_list(0, after.size).sum(i => if after[i].engine is :online { before[i].ceiling } else { 0 })
+}
+
+// No change takes a load off the bus unless a source leaves it too. Every method meets the first
+// two conditions.
+pub proof fn loads_stay_while_sources_do(before: Board, after: Board) {
+  require after.loads.list == before.loads.list
+  require uses_all_it_had(before.generators, after.generators, after.loads)
+  require keeps_sources(before, after)
+  claim after.loads.on_bus >= before.loads.on_bus
+
+  prove before.generators.sum(set => set.output)
+    <= earlier_limits(before.generators, after.generators)
+
+  if after.loads.on_bus < before.loads.on_bus {
+    next = after.loads.on_bus + 1
+    prove before.loads.bus_watts()
+      == before.loads.watts_between(0, next) + before.loads.watts_between(next, before.loads.on_bus)
+  }
+}
+
+spec fn keeps_sources(before: Board, after: Board) -> Bool {
+  (if before.mains is :closed { after.mains is :closed })
+    and after.generators.size == before.generators.size
+    and every i, set in before.generators {
+      if set.engine is :online { after.generators[i].engine is :online }
+    }
 }
 
 spec fn charges_last(
@@ -311,7 +351,9 @@ pub fn Board.tick(edit self) {
 
   tick_each(edit @generators)
   @battery.tick(@loads.battery_watts(), @charging_watts)
+  spec recovered = @generators
   @charging_watts = dispatch(@mains, @battery, edit @generators, edit @loads)
+  prove earlier_limits(old @generators, @generators) <= earlier_limits(recovered, @generators)
 }
 
 fn tick_each(edit generators: List<Generator>) {
@@ -319,6 +361,7 @@ fn tick_each(edit generators: List<Generator>) {
   claim every i, set in generators {
     set.rating == (old generators)[i].rating
       and set.output <= (old generators)[i].output
+      and (if set.is_online() { set.ceiling >= (old generators)[i].ceiling })
       and generator.burns_for_a_tick((old generators)[i], set)
       and generator.turns_for_a_tick((old generators)[i], set)
   }
@@ -370,6 +413,7 @@ fn dispatch(
   claim every i, set in generators { is_only_reloaded((old generators)[i], set) }
   claim loads.list == old loads.list
   claim is_bus_full(mains, generators, loads)
+  claim uses_all_it_had(old generators, generators, loads)
   claim loads.is_beyond_battery(old loads.supplied, battery)
   claim is_balanced(mains, generators, loads.bus_watts() + result)
   claim loads.battery_watts() <= min(battery.energy, battery.rating.inverter_watts())
