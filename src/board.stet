@@ -254,11 +254,13 @@ pub fn Board.restore_mains(edit self) {
 
 // ## Breakers
 
+// A live source can always join a dead bus, or one that it's in step with.
+pub spec fn Board.can_close(self, source: Source) -> Bool {
+  @wave_of(source) is some(own) and (if @bus() is some(bus) { wave.are_in_step(own, bus) })
+}
+
 pub fn Board.close(edit self, source: Source) {
-  // A live source can always join a dead bus, or one that it's in step with.
-  claim succeeds
-    == (old @wave_of(source) is some(own)
-      and (if old @bus() is some(bus) { wave.are_in_step(own, bus) }))
+  claim succeeds == old @can_close(source)
   claim if succeeds { @is_closed(source) } else { identical(self, old self) }
   claim if old @is_closed(source) { succeeds and identical(self, old self) }
 

@@ -22,9 +22,24 @@ pub type Simulation {
   // **The site file.** No command changes the equipment or the priority order.
   claim @board.is_built_to(@plan)
   claim every method { @plan == old @plan }
+  // **Sync.** A breaker waits only while its source is available and `close` would be refused.
+  claim every method {
+    if old @waits_only_as_needed() { @waits_only_as_needed() }
+  }
+  // **Fuel.** Only the `refuel` command fills a tank.
+  claim every method except [run] { gains_no_fuel(old @board, @board) }
+
+spec fn Simulation.waits_only_as_needed(self) -> Bool {
+  every source in @syncing { @board.is_available(source) and not @board.can_close(source) }
+}
+
+spec fn gains_no_fuel(before: Board, after: Board) -> Bool {
+  after.generators.size == before.generators.size
+    and every i, set in after.generators { set.fuel <= before.generators[i].fuel }
+}
 
 pub fn Simulation.new(plan: Site) -> Simulation {
-  claim result.board.is_built_to(plan)
+  claim result.board.is_built_to(plan) and result.waits_only_as_needed()
 
   board = Board(plan)
   Simulation { board, journal: Journal(board), plan: proof_only(plan) }
@@ -37,6 +52,16 @@ pub fn share(plan: Site) -> SharedState<Simulation> {
 }
 
 pub fn Simulation.run(edit self, command: Command) {
+  // **Refusals.** A refused command changes nothing.
+  claim if fails { identical(self, old self) }
+
+  // The board lets `tick` and `refuel` off these rules, so no other command may call them.
+  claim if command is not :advance(_) {
+    @now == old @now and @board.battery.energy == old @board.battery.energy
+  }
+
+  claim if command is not :refuel(_) { gains_no_fuel(old @board, @board) }
+
   match command {
     :cut_mains => @board.cut_mains()
     :restore_mains => @board.restore_mains()
@@ -80,6 +105,9 @@ fn Simulation.tick(edit self) {
 
 // Records a change to the board, and closes the waiting breakers that it has brought into step.
 fn Simulation.follow_up(edit self) {
+  claim @waits_only_as_needed()
+  claim @board.battery.energy == old @board.battery.energy
+
   @journal.observe(@board, @now)
 
   // The mains pulls the bus along as it joins, which can suit a breaker that was already tried.
@@ -91,6 +119,8 @@ fn Simulation.follow_up(edit self) {
 
 // Returns false if none of them is both open and able to close.
 fn close_first_ready(edit board: Board, waiting: [Source]) -> Bool {
+  claim result or every source in waiting { board.is_closed(source) or not board.can_close(source) }
+
   for source in waiting {
     if board.is_closed(source) { continue }
     board.close(source) catch _ { continue }  // It isn't up to speed or in step yet.
