@@ -47,7 +47,7 @@ pub type Board {
   // goes by the limits from before the change.
   claim every method { uses_all_it_had(old @generators, @generators, @loads) }
   // **Battery.** It has what the next tick will take from it, and room for what that will add.
-  claim @loads.battery_watts() <= min(@battery.energy, @battery.rating.inverter_watts())
+  claim @loads.battery_watts() <= min(@battery.energy, @battery.rating.inverter_kw * 1_000)
   claim @charging_watts <= @battery.wanted_watts()
   // **Charger.** It gets what's left once every load is on the bus, so the battery never charges
   // while it carries a load or one is dark.
@@ -78,15 +78,14 @@ spec fn joins_only_in_step(before: Board, after: Board) -> Bool {
 // A live bus keeps its wave unless the mains joins, and a dead one takes the joining set's. A set
 // that leaves takes the bus's wave with it. This reads the fields, since `close` uses `wave_of`.
 spec fn keeps_waves(before: Board, after: Board) -> Bool {
-  was_live = before.mains is :closed or before.generators.any(set => set.engine is :online)
   after.generators.size == before.generators.size
-    and (if was_live and after.mains is not :closed { after.bus_wave == before.bus_wave })
+    and (if before.is_live() and after.mains is not :closed { after.bus_wave == before.bus_wave })
     and every i, set in after.generators {
       was = before.generators[i].engine
       match set.engine {
         :stopped | :starting(_) => true
         :running(own) => was == :running(own) or (was is :online and own == before.bus_wave)
-        :online => was_live or was == :running(after.bus_wave)
+        :online => before.is_live() or was == :running(after.bus_wave)
       }
     }
 }
@@ -191,8 +190,14 @@ pub fn Board.mains_watts(self) -> Int { @bus_watts() - @generators.sum(set => se
 // The largest block that the generators on the bus could accept now.
 pub fn Board.acceptable_watts(self) -> Int { @generators.sum(set => set.limit() - set.output) }
 
+spec fn Board.is_live(self) -> Bool {
+  @mains is :closed or @generators.any(set => set.engine is :online)
+}
+
 // Returns none if the bus is dead.
 pub fn Board.bus(self) -> Wave? {
+  claim if @is_live() { result == @bus_wave } else { result is none }
+
   if @mains is :closed or @generators.any(set => set.is_online()) { @bus_wave } else { none }
 }
 
@@ -216,6 +221,10 @@ pub fn Board.wave_of(self, source: Source) -> Wave? {
 }
 
 pub fn Board.is_closed(self, source: Source) -> Bool {
+  // The sync claim would say nothing of a source that this left out.
+  claim if source is :mains { result == (@mains is :closed) }
+  claim if source is :generator(i) { result == (@generators.get(i)?.engine is some(:online)) }
+
   match source {
     :mains => @mains is :closed
     :generator(index) => index < @generators.size and @generators[index].is_online()

@@ -32,8 +32,8 @@ pub type Generator {
   // The most that it could give right now. Taking load doesn't raise this, and only time does.
   pub readonly ceiling: Watts,
 } where 0 <= fuel <= rating.tank()
-  claim @output <= @ceiling <= min(@rating.watts(), @output + @rating.step_watts())
-  claim @ceiling >= @rating.step_watts()
+  claim @output <= @ceiling <= min(@rating.kw * 1_000, @output + @rating.step_kw * 1_000)
+  claim @ceiling >= @rating.step_kw * 1_000
   claim @engine is :online or @output == 0
   claim if @fuel == 0 { @engine is :stopped }
 
@@ -85,6 +85,8 @@ pub fn Generator.stop(edit self) {
 
 // The most that the bus may ask of it now.
 pub fn Generator.limit(self) -> Watts {
+  claim result == if @engine is :online { @ceiling } else { 0 }
+
   if @is_online() { @ceiling } else { 0 }
 }
 
@@ -104,6 +106,14 @@ pub fn Generator.tick(edit self) {
   claim if old @engine is :stopped { @fuel == old @fuel } else { @fuel < old @fuel or @fuel == 0 }
   claim burns_for_a_tick(old self, self)
   claim turns_for_a_tick(old self, self)
+
+  // **Recovery.** It regains a fiftieth of its step, until it has all of that or is at its rating.
+  claim if @engine is :online {
+    @ceiling == min(
+      old @ceiling + @rating.step_kw * 20,
+      min(@output + @rating.step_kw * 1_000, @rating.kw * 1_000),
+    )
+  }
 
   burned = min(@burn_rate(), @fuel)
   if burned == @fuel { @stop() }

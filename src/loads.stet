@@ -34,13 +34,30 @@ pub proof fn shedding_follows_priority(loads: Loads, higher: Size, lower: Size) 
 // What the loads of these ranks draw together.
 pub fn Loads.watts_between(self, from: Size, to: Size) -> TotalWatts {
   require from <= to <= @list.size
+  claim result == @list[from..to].sum(load => load.kw * 1_000)
 
   @list[from..to].sum(load => load.watts())
 }
 
 pub fn Loads.total_watts(self) -> TotalWatts { @watts_between(0, @list.size) }
-pub fn Loads.bus_watts(self) -> TotalWatts { @watts_between(0, @on_bus) }
-pub fn Loads.battery_watts(self) -> TotalWatts { @watts_between(@on_bus, @supplied) }
+
+pub fn Loads.bus_watts(self) -> TotalWatts {
+  claim result == @watts_from(:bus)
+
+  @watts_between(0, @on_bus)
+}
+
+pub fn Loads.battery_watts(self) -> TotalWatts {
+  claim result == @watts_from(:battery)
+
+  @watts_between(@on_bus, @supplied)
+}
+
+// Adds up the loads that callers see with this supply.
+spec fn Loads.watts_from(self, supply: Supply) -> Int {
+  range_list(0, @list.size)
+    .sum(rank => if @supply(rank) == supply { @list[rank].kw * 1_000 } else { 0 })
+}
 
 // Puts as many loads on the bus as `capacity` watts can carry. The battery keeps as many of the
 // others as it can, but a load that has been shed waits for the bus.
