@@ -33,9 +33,11 @@ pub type Board {
   // more only as time passes.
   claim every method { loads_gently(old @generators, @generators) }
   claim every method except [tick] { recovers_within(old @generators, @generators, ticks: 0) }
-  // **Balance.** The generators give exactly what the bus draws, unless the mains makes up the
-  // rest.
+  // **Balance.** The generators give exactly what the bus draws, or else all that they can, and the
+  // mains makes up the rest.
   claim is_balanced(@mains, @generators, @bus_watts())
+  // **Sharing.** Each set gives at least its share by rating, or else all that it can accept.
+  claim shares_by_rating(@generators)
   // **Priority.** The loads stay in the order that `new` took from the site file, which is the
   // order that `loads.shedding_follows_priority` is about.
   claim every method { @loads.list == old @loads.list }
@@ -107,7 +109,20 @@ spec fn recovers_within(before: [Generator], after: [Generator], ticks: Int) -> 
 
 spec fn is_balanced(mains: Mains, generators: [Generator], drawn: Int) -> Bool {
   generated = generators.sum(set => set.output)
-  if mains is :closed { generated <= drawn } else { generated == drawn }
+  if mains is :closed {
+    generated == min(drawn, generators.sum(set => set.limit()))
+  } else {
+    generated == drawn
+  }
+}
+
+spec fn shares_by_rating(generators: [Generator]) -> Bool {
+  generated = generators.sum(set => set.output)
+  combined = generators.sum(set => online_kw(set) * 1_000)
+  every set in generators {
+    set.output == set.limit()
+      or sharing.is_full_share(set.output, generated, online_kw(set) * 1_000, combined)
+  }
 }
 
 spec fn is_bus_full(mains: Mains, generators: [Generator], loads: Loads) -> Bool {
@@ -428,11 +443,11 @@ fn dispatch(
   claim loads.is_beyond_battery(old loads.supplied, battery)
   claim is_balanced(mains, generators, loads.bus_watts() + result)
   claim loads.battery_watts() <= min(battery.energy, battery.rating.inverter_watts())
+  claim shares_by_rating(generators)
   claim result <= battery.wanted_watts()
   claim charges_last(mains, generators, loads, battery, result)
 
-  offers = generators.map(set => offer_of(set))
-  offered = offers.sum(offer => offer.limit)
+  offered = generators.sum(set => set.limit())
   capacity = if mains is :closed { loads.total_watts() + battery.wanted_watts() } else { offered }
   loads.assign(capacity, battery)
 
@@ -440,9 +455,24 @@ fn dispatch(
   spare = if loads.on_bus == loads.list.size { capacity - loads.bus_watts() } else { 0 }
   charging_watts = min(battery.wanted_watts(), spare)
 
-  shares = sharing.divide(min(loads.bus_watts() + charging_watts, offered), offers)
-  for i in 0..generators.size { generators[i].carry(shares[i]) }
+  share_out(min(loads.bus_watts() + charging_watts, offered), edit generators)
   charging_watts
+}
+
+fn share_out(watts: Int, edit generators: List<Generator>) {
+  require generators.size <= site.max_generators
+  require 0 <= watts <= generators.sum(set => set.limit())
+  claim generators.size == old generators.size
+  claim every i, set in generators { is_only_reloaded((old generators)[i], set) }
+  claim generators.sum(set => set.output) == watts
+  claim watts <= generators.sum(set => set.limit()) <= (old generators).sum(set => set.limit())
+  claim shares_by_rating(generators)
+
+  offers = generators.map(set => offer_of(set))
+  shares = sharing.divide(watts, offers)
+  for i in 0..generators.size { generators[i].carry(shares[i]) }
+  prove generators.sum(set => set.output) == watts
+  prove generators.sum(set => online_kw(set) * 1_000) == offers.sum(offer => offer.rating)
 }
 
 spec fn is_only_reloaded(before: Generator, after: Generator) -> Bool {

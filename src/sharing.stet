@@ -12,6 +12,10 @@ pub fn divide(watts: Int, offers: [Offer]) -> List<Watts> {
   require 0 <= watts <= offers.sum(offer => offer.limit)
   claim result.size == offers.size and result.sum() == watts
   claim every i in 0..offers.size { result[i] <= offers[i].limit }
+  claim every i in 0..offers.size {
+    result[i] == offers[i].limit
+      or is_full_share(result[i], watts, offers[i].rating, offers.sum(offer => offer.rating))
+  }
 
   fair = split(watts, offers.map(offer => offer.rating))
   taken: List<Watts> = List.filled_by(offers.size, i => min(fair[i], offers[i].limit))
@@ -20,11 +24,17 @@ pub fn divide(watts: Int, offers: [Offer]) -> List<Watts> {
   List.filled_by(offers.size, i => taken[i] + extra[i])
 }
 
+// `share` is at least `size / whole` of `watts`, rounded down.
+pub spec fn is_full_share(share: Int, watts: Int, size: Int, whole: Int) -> Bool {
+  whole == 0 or (share + 1) * whole > watts * size
+}
+
 // Splits `watts` in proportion to `sizes`, to the nearest watt that keeps the total exact.
 fn split(watts: Int, sizes: [Watts]) -> List<Watts> {
   require sizes.size <= site.max_generators and 0 <= watts <= sizes.sum()
   claim result.size == sizes.size and result.sum() == watts
   claim every i in 0..sizes.size { result[i] <= sizes[i] }
+  claim every i in 0..sizes.size { is_full_share(result[i], watts, sizes[i], sizes.sum()) }
 
   whole = sizes.sum()
   if whole == 0 { return sizes }
@@ -32,6 +42,7 @@ fn split(watts: Int, sizes: [Watts]) -> List<Watts> {
   var shares = List<Watts>(), carry = 0
   for at, size in sizes {
     invariant shares.size == at and every i in 0..at { shares[i] <= sizes[i] }
+    invariant every i in 0..at { is_full_share(shares[i], watts, sizes[i], whole) }
     invariant 0 <= carry < whole and shares.sum() * whole + carry == watts * sizes[..at].sum()
 
     due = watts * size + carry
