@@ -63,6 +63,15 @@ pub type Board {
   claim every method except [tick, refuel] {
     every i, set in @generators { set.fuel == (old @generators)[i].fuel }
   }
+  // **Controls.** Only `trim` changes a trim, and only `close` closes a breaker.
+  claim every method except [trim] {
+    every i, set in @generators { set.trim == (old @generators)[i].trim }
+  }
+  claim every method except [close] {
+    every source: Source {
+      if @is_closed(source) { (old self).is_closed(source) }
+    }
+  }
 
 // Any two sources that are on the bus after a change were live and in step before it.
 spec fn joins_only_in_step(before: Board, after: Board) -> Bool {
@@ -180,6 +189,15 @@ spec fn charges_last(
     or (mains is not :closed and loads.bus_watts() + watts >= generators.sum(set => set.limit()))
 }
 
+// Every other breaker and engine is left as it was.
+spec fn switches_only(before: Board, after: Board, source: Source) -> Bool {
+  (source is :mains or after.mains == before.mains)
+    and after.generators.size == before.generators.size
+    and every i, set in after.generators {
+      source == :generator(i) or set.engine == before.generators[i].engine
+    }
+}
+
 // The board has just the site file's equipment, in the file's order.
 pub spec fn Board.is_built_to(self, plan: Site) -> Bool {
   @loads.list == plan.loads
@@ -262,7 +280,7 @@ pub fn Board.source_named(self, name: Str) -> Source {
 // ## The mains
 
 pub fn Board.cut_mains(edit self) {
-  claim @mains is :off
+  claim @mains is :off and switches_only(old self, self, :mains)
   claim if old @mains is :off { identical(self, old self) }
 
   if @mains is :off { return }
@@ -272,6 +290,7 @@ pub fn Board.cut_mains(edit self) {
 
 pub fn Board.restore_mains(edit self) {
   claim if old @mains is :off { @mains is :open } else { identical(self, old self) }
+  claim switches_only(old self, self, :mains)
 
   if @mains is :off { @mains = :open }
 }
@@ -285,6 +304,7 @@ pub spec fn Board.can_close(self, source: Source) -> Bool {
 
 pub fn Board.close(edit self, source: Source) {
   claim succeeds == old @can_close(source)
+  claim switches_only(old self, self, source)
   claim if succeeds { @is_closed(source) } else { identical(self, old self) }
   claim if old @is_closed(source) { succeeds and identical(self, old self) }
 
@@ -304,7 +324,8 @@ pub fn Board.close(edit self, source: Source) {
 }
 
 pub fn Board.open(edit self, source: Source) {
-  claim not @is_closed(source)
+  claim not @is_closed(source) and switches_only(old self, self, source)
+  claim @wave_of(source) == old @wave_of(source)
   claim if not old @is_closed(source) { identical(self, old self) }
 
   if not @is_closed(source) { return }
@@ -327,13 +348,15 @@ pub fn Board.generator_named(self, name: Str) -> Size {
 pub fn Board.start(edit self, index: Size) {
   require index < @generators.size
   claim if old @is_available(:generator(index)) { succeeds and identical(self, old self) }
+  claim succeeds == (@generators[index].fuel > 0) and succeeds == @is_available(:generator(index))
+  claim switches_only(old self, self, :generator(index))
 
   @generators[index].start()
 }
 
 pub fn Board.stop(edit self, index: Size) {
   require index < @generators.size
-  claim @generators[index].engine is :stopped
+  claim @generators[index].engine is :stopped and switches_only(old self, self, :generator(index))
   claim if old @generators[index].engine is :stopped { identical(self, old self) }
 
   if @generators[index].engine is :stopped { return }
@@ -343,6 +366,10 @@ pub fn Board.stop(edit self, index: Size) {
 
 pub fn Board.trim(edit self, index: Size, speed: Millihertz) {
   require index < @generators.size
+  claim every i, set in @generators {
+    set.trim == (if i == index { speed } else { (old @generators)[i].trim })
+      and set.engine == (old @generators)[i].engine
+  }
 
   @generators[index].set_trim(speed)
 }
@@ -386,6 +413,7 @@ fn tick_each(edit generators: List<Generator>) {
   claim recovers_within(old generators, generators, ticks: 1)
   claim every i, set in generators {
     set.rating == (old generators)[i].rating
+      and set.trim == (old generators)[i].trim
       and set.output <= (old generators)[i].output
       and (if set.is_online() { set.ceiling >= (old generators)[i].ceiling })
       and generator.burns_for_a_tick((old generators)[i], set)
@@ -478,6 +506,7 @@ fn share_out(watts: Int, edit generators: List<Generator>) {
 spec fn is_only_reloaded(before: Generator, after: Generator) -> Bool {
   after.rating == before.rating
     and after.engine == before.engine
+    and after.trim == before.trim
     and after.fuel == before.fuel
     and after.ceiling <= before.ceiling
 }
