@@ -48,6 +48,14 @@ test "the reserve is kept for loads that are on the bus too" {
   expect loads.supplies() == [:bus, :shed]
 }
 
+test "the forecasts go by what the battery carries, and by the reserve for loads on the bus" {
+  var loads = loads_of([100, 10])
+  battery = battery_of(kwh: 1, reserve_seconds: 35)
+  loads.assign(100_000, battery)
+  expect loads.ticks_of_battery(battery) == 3_600
+  expect loads.ticks_until_shed(battery) == 100
+}
+
 test "a site may have no loads" {
   loads = loads_of([])
   expect loads.ticks_of_battery(battery_of(kwh: 1)) == 0

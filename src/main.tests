@@ -89,6 +89,7 @@ test "the battery recharges from the bus, and stops when it's full" with scenari
     order(["mains off", "advance 60", "mains on", "close mains", "advance 180"])
     expect status_of("battery") == "state=charging kw=50 kwh=7.5 seconds_left=90"
     expect status_of("bus") == "state=live hz=50 phase=0 kw=500 accepts_kw=0"
+    expect status_of("mains") == "state=closed kw=500"
     order(["advance 3600"])
     expect status_of("battery") == "state=idle kw=0 kwh=10 seconds_left=120"
   })
@@ -355,6 +356,20 @@ test "the events tell of loads that were dropped and restored between two polls"
   })
 }
 
+test "the events tell of the mains' return, and of loads coming back from the top" with scenarios {
+  with_server(() => {
+    order(["mains off", "mains on", "close mains"])
+    expect ask("events 4") == [
+      "ok 5",
+      "event 5 seconds=0 mains state=open",
+      "event 6 seconds=0 mains state=closed",
+      "event 7 seconds=0 load core supply=bus",
+      "event 8 seconds=0 load hall supply=bus",
+      "event 9 seconds=0 load office supply=bus",
+    ]
+  })
+}
+
 test "without --manual-clock, time passes by itself, and `advance` skips ahead" with scenarios {
   with_flags([], test_site, () => {
     order(["start g1"])
@@ -420,8 +435,21 @@ test "a misused command is refused, and anything else closes the connection" wit
     unknown = write_bytes("operator", "hello\nloads\n", 1s)
     expect unknown.bytes() == "err unknown_command\n" and unknown.is_closed()
 
+    binary = write_bytes("binary", concat([[0xff], "\nloads\n"]), 1s)
+    expect binary.bytes() == "err unknown_command\n" and binary.is_closed()
+
     long = write_bytes("other", "{"x".repeat(300)}\nloads\n", 1s)
     expect long.bytes() == "err too_long\n" and long.is_closed()
+  })
+}
+
+test "a connection is closed after an hour of silence, and no sooner" with scenarios {
+  with_server(() => {
+    expect ask("loads")[0] == "ok 3"
+    wait(59m)
+    expect ask("loads")[0] == "ok 3"
+    wait(61m)
+    expect write_bytes("operator", "", 1s).is_closed()
   })
 }
 

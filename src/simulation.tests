@@ -161,6 +161,21 @@ test "a caller who follows the events knows what feeds each load" (
   }
 }
 
+test "a caller who follows the events knows each source's state" (
+  layout: Layout,
+  steps: List<Step>,
+) {
+  state = each_site(layout).after(steps)
+  events = state.journal.page_after(0).map(event => event.what)
+  mains = events.last_where(what => what.starts_with("mains ")) else "mains state=closed"
+  expect mains == "mains state={state.board.mains.name}"
+  for set in state.board.generators {
+    prefix = "generator {set.rating.name} state="
+    latest = events.last_where(what => what.starts_with(prefix)) else "{prefix}stopped"
+    expect latest.trim_suffix(" reason=no_fuel") == prefix + set.engine.state()
+  }
+}
+
 test "the battery drops its next load just when it said it would" (
   layout: Layout,
   steps: List<Step>,

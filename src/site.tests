@@ -12,6 +12,11 @@ test "the example site is read in its order" {
   expect json.decode_strict<Site>(example).loads[2] == Load { name: "hall-a", kw: 300 }
 }
 
+test "a battery keeps no reserve unless the file gives one" {
+  without = example.replace(`, "reserve_seconds": 120`, "")
+  expect json.decode_strict<Site>(without).battery.reserve_seconds == 0
+}
+
 test "a site's loads need plain, distinct names and some power" {
   expect complaint("hall-b", "hall-a").contains("two loads with one name")
   expect complaint("hall-b", "hall b").contains("lower-case letters")
