@@ -18,10 +18,15 @@
 5. Power never comes from nowhere. The sources give exactly what the loads and the charger draw,
    and the battery never gives more than it holds.
 6. A refused command changes nothing.
+7. A speed or a phase changes only as time passes, or as sources that are in step join.
+8. The priority order is the site file's, and never changes.
+9. The battery's energy changes only as time passes, and a tank gains only by `refuel`.
 
 ## Other rules
 - The grid is always at exactly 50 Hz. An engine comes up to speed half a turn from it, and then
   follows its trim at 0.5 Hz a second.
+- A set that joins a live bus takes its speed and phase, and keeps them as it leaves. The mains pulls
+  the bus to the grid's as it joins.
 - Off the mains, the bus turns at the average of its sets' trims, weighted by their ratings. A trim
   doesn't change a set's share of the load.
 - Sets share in proportion to their ratings. One that has just joined ramps up to its share.
@@ -35,6 +40,7 @@
 - The battery charges only while every load is on the bus, with whatever power is left.
 - An engine stops when its tank is dry, and stays stopped after `refuel`.
 - A `sync` has no time limit and outlives its caller's connection. It's canceled if its engine stops
-  or its mains is cut. Waiting breakers are tried in the order that they were asked for.
+  or its mains is cut. Waiting breakers are tried in the order that they were asked for, and again from
+  the first whenever one closes.
 - Asking for what's already so, such as closing a closed breaker, is `ok` and changes nothing.
 - Requests are in lower case, and a blank line is an unknown command.
