@@ -225,6 +225,27 @@ test "a set gives less than its share only while it can accept no more" (
   }
 }
 
+test "two sets of one rating share alike while a third ramps up, whatever their steps" {
+  set = SetLayout { kw: 1_000, step_percent: 10, start_seconds: 1, tank_litres: 10 }
+  plan = Site {
+    generators: [
+      SetLayout { ..set, step_percent: 60 }.rating("g1"),
+      set.rating("g2"),
+      SetLayout { ..set, kw: 2_000 }.rating("g3"),
+    ],
+    battery: site.Battery { kwh: 0, inverter_kw: 1, charger_kw: 1 },
+    loads: List.filled_by(28, rank => site.Load { name: "load-{rank}", kw: 50 }),
+  }
+
+  state = Simulation(plan)
+    .after([:cut, :start(:g1), :start(:g2), :start(:g3), :sync(:g1), :sync(:g2), :advance(1_200)])
+    .after([:close(:g3), :advance(10)])
+  expect state.board.generators.map(online => online.output) == [580_000, 580_000, 240_000]
+
+  // A set that gave less than its share would have less to offer when another breaks down.
+  expect state.after([:stop(:g1)]).board.bus_watts() == 900_000
+}
+
 // Every command that asks for what's already so.
 fn Simulation.needless_commands(self) -> List<Command> {
   var commands: List<Command> = [
