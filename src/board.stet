@@ -38,6 +38,8 @@ pub type Board {
   claim is_balanced(@mains, @generators, @bus_watts())
   // **Sharing.** Each set gives at least its share by rating, or else all that it can accept.
   claim shares_by_rating(@generators)
+  // No set works harder, for its rating, than one that could accept more.
+  claim shares_evenly(@generators)
   // **Priority.** The loads stay in the order that `new` took from the site file, which is the
   // order that `loads.shedding_follows_priority` is about.
   claim every method { @loads.list == old @loads.list }
@@ -131,6 +133,19 @@ spec fn shares_by_rating(generators: [Generator]) -> Bool {
   every set in generators {
     set.output == set.limit()
       or sharing.is_full_share(set.output, generated, online_kw(set) * 1_000, combined)
+  }
+}
+
+spec fn shares_evenly(generators: [Generator]) -> Bool {
+  every set in generators {
+    set.output == set.limit() or every other in generators {
+      sharing.is_no_heavier(
+        other.output,
+        other.rating.kw * 1_000,
+        set.output,
+        set.rating.kw * 1_000,
+      )
+    }
   }
 }
 
@@ -472,6 +487,7 @@ fn dispatch(
   claim is_balanced(mains, generators, loads.bus_watts() + result)
   claim loads.battery_watts() <= min(battery.energy, battery.rating.inverter_watts())
   claim shares_by_rating(generators)
+  claim shares_evenly(generators)
   claim result <= battery.wanted_watts()
   claim charges_last(mains, generators, loads, battery, result)
 
@@ -495,6 +511,7 @@ fn share_out(watts: Int, edit generators: List<Generator>) {
   claim generators.sum(set => set.output) == watts
   claim watts <= generators.sum(set => set.limit()) <= (old generators).sum(set => set.limit())
   claim shares_by_rating(generators)
+  claim shares_evenly(generators)
 
   offers = generators.map(set => offer_of(set))
   shares = sharing.divide(watts, offers)

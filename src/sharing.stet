@@ -17,6 +17,12 @@ pub fn divide(watts: Int, offers: [Offer]) -> List<Watts> {
       or is_full_share(result[i], watts, offers[i].rating, offers.sum(offer => offer.rating))
   }
 
+  claim every i in 0..offers.size {
+    result[i] == offers[i].limit or every j in 0..offers.size {
+      is_no_heavier(result[j], offers[j].rating, result[i], offers[i].rating)
+    }
+  }
+
   fair = split(watts, offers.map(offer => offer.rating))
   taken: List<Watts> = List.filled_by(offers.size, i => min(fair[i], offers[i].limit))
   room: List<Watts> = List.filled_by(offers.size, i => offers[i].limit - taken[i])
@@ -27,6 +33,12 @@ pub fn divide(watts: Int, offers: [Offer]) -> List<Watts> {
 // `share` is at least `size / whole` of `watts`, rounded down.
 pub spec fn is_full_share(share: Int, watts: Int, size: Int, whole: Int) -> Bool {
   whole == 0 or (share + 1) * whole > watts * size
+}
+
+// `share` is no larger a part of `size` than `other_share` is of `other_size`, give or take a watt
+// of each.
+pub spec fn is_no_heavier(share: Int, size: Int, other_share: Int, other_size: Int) -> Bool {
+  (share - 1) * other_size <= (other_share + 1) * size
 }
 
 // Splits `watts` in proportion to `sizes`, to the nearest watt that keeps the total exact.

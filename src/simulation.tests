@@ -221,6 +221,10 @@ test "a set gives less than its share only while it can accept no more" (
     combined_kw = online.sum(set => set.rating.kw)
     for set in online {
       expect set.output >= min(generated * set.rating.kw / combined_kw, set.ceiling)
+      if set.output == set.ceiling { continue }
+      for other in online {
+        expect (other.output - 1) * set.rating.kw <= (set.output + 1) * other.rating.kw
+      }
     }
   }
 }
