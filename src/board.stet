@@ -470,7 +470,6 @@ fn common_trim(generators: [Generator]) -> Millihertz? {
 
 // Decides what feeds each load and what each set gives, and returns what the charger may draw.
 // The generators carry all that they can, so that the mains can be opened without a bump.
-// It lowers the limits that it shares by, so a second call can move load. Call it only on a change.
 fn dispatch(
   mains: Mains,
   battery: Battery,

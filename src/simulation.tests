@@ -288,7 +288,7 @@ test "asking for what's already so is ok, and changes nothing" (layout: Layout, 
 }
 
 // While a set ramps up, the others' limits fall with their load. Dividing the load again by those
-// new limits would move some of it.
+// new limits mustn't move any of it.
 test "a second `mains off` or `stop` doesn't move load between the sets" {
   var state = four_sets_on_the_bus(Layout {
     sets: [
