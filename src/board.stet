@@ -53,6 +53,9 @@ pub type Board {
   // **Battery.** It has what the next tick will take from it, and room for what that will add.
   claim @loads.battery_watts() <= min(@battery.energy, @battery.rating.inverter_kw * 1_000)
   claim @charging_watts <= @battery.wanted_watts()
+  // It never spends a load's reserve on a more trivial one, or takes back a load that was shed.
+  claim @loads.keeps_reserve(@battery)
+  claim every method { @loads.supplied <= max(old @loads.supplied, @loads.on_bus) }
   // **Charger.** It gets what's left once every load is on the bus, so the battery never charges
   // while it carries a load or one is dark.
   claim charges_last(@mains, @generators, @loads, @battery, @charging_watts)
@@ -483,6 +486,7 @@ fn dispatch(
   claim is_bus_full(mains, generators, loads)
   claim uses_all_it_had(old generators, generators, loads)
   claim loads.is_beyond_battery(old loads.supplied, battery)
+  claim loads.keeps_reserve(battery) and loads.supplied <= max(old loads.supplied, loads.on_bus)
   claim is_balanced(mains, generators, loads.bus_watts() + result)
   claim loads.battery_watts() <= min(battery.energy, battery.rating.inverter_watts())
   claim shares_by_rating(generators)

@@ -66,6 +66,7 @@ pub fn Loads.assign(edit self, capacity: Int, battery: Battery) {
   claim @list == old @list
   claim @bus_watts() <= capacity
   claim @battery_watts() <= min(battery.energy, battery.rating.inverter_watts())
+  claim @keeps_reserve(battery) and @supplied <= max(old @supplied, @on_bus)
 
   // **No needless shedding.** The bus stops only at a load that doesn't fit, and a load is dropped
   // only if the battery can't carry it either.
@@ -87,6 +88,13 @@ pub spec fn Loads.is_beyond_battery(self, count: Int, battery: Battery) -> Bool 
     reserve = @watts_between(0, rank) * battery.rating.reserve_seconds * 10
     needed > battery.rating.inverter_kw * 1_000 or needed + reserve > battery.energy
   }
+}
+
+// After the next tick, the battery still holds the reserve for all that's above each of its loads.
+pub spec fn Loads.keeps_reserve(self, battery: Battery) -> Bool {
+  if @supplied == @on_bus { return true }
+  reserve = @watts_between(0, @supplied - 1) * battery.rating.reserve_seconds * 10
+  battery.energy - @battery_watts() >= reserve
 }
 
 // Stops at the first load that doesn't fit, even if a later one would.
