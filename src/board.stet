@@ -284,13 +284,28 @@ pub fn Board.is_closed(self, source: Source) -> Bool {
 
 // Whether the source is live, or is an engine that will be once it has started.
 pub fn Board.is_available(self, source: Source) -> Bool {
+  // The claims about `sync` and the code that cancels one both call this.
+  claim result
+    == (@wave_of(source) is not none
+      or (source is :generator(i) and @generators.get(i)?.engine is some(:starting(_))))
+
   match source {
     :mains => @mains is not :off
     :generator(index) => index < @generators.size and @generators[index].engine is not :stopped
   }
 }
 
+spec fn Board.is_named(self, source: Source, name: Str) -> Bool {
+  match source {
+    :mains => name == "mains"
+    :generator(i) => i < @generators.size and @generators[i].rating.name == name
+  }
+}
+
 pub fn Board.source_named(self, name: Str) -> Source {
+  claim succeeds == (name == "mains" or @generators.any(set => set.rating.name == name))
+  claim if succeeds { @is_named(result, name) }
+
   if name == "mains" { return :mains }
   :generator(@generator_named(name) catch _ { fail Refusal.no_such_source })
 }
@@ -358,7 +373,10 @@ pub fn Board.open(edit self, source: Source) {
 // ## Engines
 
 pub fn Board.generator_named(self, name: Str) -> Size {
-  claim if succeeds { result < @generators.size }
+  claim succeeds == @generators.any(set => set.rating.name == name)
+  claim if succeeds {
+    result < @generators.size and @generators[result].rating.name == name
+  }
 
   @generators.find_where(set => set.rating.name == name) else fail Refusal.no_such_generator
 }

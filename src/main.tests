@@ -429,7 +429,10 @@ test "the README's blackout goes as it's written, and so does the way back" with
 test "a misused command is refused, and anything else closes the connection" with scenarios {
   with_server(() => {
     expect ask("loads now") == ["err usage"]
-    expect ask("close windmill") == ["err no_such_source"]
+    for name in ["windmill", "g", "g11", "G1", "main"] {
+      expect ask("close {name}") == ["err no_such_source"]
+    }
+
     expect ask("help").has("mains off|on")
 
     unknown = write_bytes("operator", "hello\nloads\n", 1s)
