@@ -330,6 +330,13 @@ test "opening a breaker or losing its source cancels a `sync`" with scenarios {
   })
 }
 
+test "opening one breaker doesn't cancel another's `sync`" with scenarios {
+  with_server(() => {
+    order(["start g1", "start g2", "sync g1", "sync g2", "open g1"])
+    expect status_of("generator g2").ends_with(" sync=waiting")
+  })
+}
+
 test "the events tell of loads that were dropped and restored between two polls" with scenarios {
   with_server(() => {
     order(["mains off", "advance 200", "start g1", "sync g1", "advance 60"])

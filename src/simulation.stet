@@ -26,11 +26,21 @@ pub type Simulation {
   claim every method {
     if old @waits_only_as_needed() { @waits_only_as_needed() }
   }
+  // It's remembered until it closes or its source is lost. Only `open` cancels it otherwise.
+  claim every method except [run] {
+    every source: Source {
+      if (old self).remembers(source) { @remembers(source) }
+    }
+  }
   // **Fuel.** Only the `refuel` command fills a tank.
   claim every method except [run] { gains_no_fuel(old @board, @board) }
 
 spec fn Simulation.waits_only_as_needed(self) -> Bool {
   every source in @syncing { @board.is_available(source) and not @board.can_close(source) }
+}
+
+spec fn Simulation.remembers(self, source: Source) -> Bool {
+  @syncing.has(source) or @board.is_closed(source) or not @board.is_available(source)
 }
 
 spec fn gains_no_fuel(before: Board, after: Board) -> Bool {
@@ -61,6 +71,9 @@ pub fn Simulation.run(edit self, command: Command) {
   }
 
   claim if command is not :refuel(_) { gains_no_fuel(old @board, @board) }
+  claim if command is not :open(_) {
+    every source in old @syncing { @remembers(source) }
+  }
 
   match command {
     :cut_mains => @board.cut_mains()
@@ -80,7 +93,11 @@ pub fn Simulation.run(edit self, command: Command) {
       @board.open(source)
       @syncing.retain(waiting => waiting != source)
     }
-    :advance(ticks) => for _ in 0..ticks { @tick() }
+    :advance(ticks) => for _ in 0..ticks {
+      invariant every source in old @syncing { @remembers(source) }
+
+      @tick()
+    }
   }
 
   @follow_up()
@@ -111,15 +128,27 @@ fn Simulation.follow_up(edit self) {
   @journal.observe(@board, @now)
 
   // The mains pulls the bus along as it joins, which can suit a breaker that was already tried.
-  while close_first_ready(edit @board, @syncing) { @journal.observe(@board, @now) }
+  while close_first_ready(edit @board, @syncing) {
+    invariant only_closes(old @board, @board)
+
+    @journal.observe(@board, @now)
+  }
 
   // A request doesn't outlive its source, or a breaker could close long after it was forgotten.
   @syncing.retain(source => @board.is_available(source) and not @board.is_closed(source))
 }
 
+spec fn only_closes(before: Board, after: Board) -> Bool {
+  every source: Source {
+    after.is_available(source) == before.is_available(source)
+      and (if before.is_closed(source) { after.is_closed(source) })
+  }
+}
+
 // Returns false if none of them is both open and able to close.
 fn close_first_ready(edit board: Board, waiting: [Source]) -> Bool {
   claim result or every source in waiting { board.is_closed(source) or not board.can_close(source) }
+  claim only_closes(old board, board)
 
   for source in waiting {
     if board.is_closed(source) { continue }
