@@ -2,15 +2,18 @@
 """Runs the built server on the largest site that it accepts, with real sockets and a real clock."""
 import json
 import os
+import resource
 import socket
 import subprocess
 import time
 from concurrent.futures import ThreadPoolExecutor
+from contextlib import contextmanager
 
 PORT = int(os.environ["PORT"])
 COMMAND = [os.environ["PROGRAM"], "--listen", f"127.0.0.1:{PORT}", "--site", "site.json"]
 GENERATORS = [f"generator-{n:022}" for n in range(32)]
 LOADS = [f"load-{n:027}" for n in range(1000)]
+FEW_FILES = 128
 
 
 def write_site(loads):
@@ -31,10 +34,13 @@ class Client:
     def __init__(self):
         self.stream = socket.create_connection(("127.0.0.1", PORT), timeout=60).makefile("rw")
 
-    def ask(self, command):
+    def send(self, command):
         self.stream.write(command + "\n")
         self.stream.flush()
-        words = self.stream.readline().split()
+        return self.stream.readline()
+
+    def ask(self, command):
+        words = self.send(command).split()
         assert words[:1] == ["ok"], (command, words)
         return [self.stream.readline() for _ in range(int(words[1]) if words[1:] else 0)]
 
@@ -74,16 +80,42 @@ def run_blackout():
     assert operator.status("dropped")["names"] == ",".join(LOADS[31:])
 
 
+def fill_with_callers():
+    callers = []
+    for _ in range(FEW_FILES):
+        callers.append(Client())
+        reply = callers[-1].send("advance 0")
+        if reply != "ok\n":
+            break
+
+    assert reply == "err full\n" and callers[-1].stream.read() == "", reply
+    for caller in callers[:-1]:
+        caller.ask("status")
+    assert len(callers) > 1
+
+
+@contextmanager
+def running_server(set_limits=None):
+    server = subprocess.Popen(COMMAND, stdout=subprocess.PIPE, text=True, preexec_fn=set_limits)
+    try:
+        assert server.stdout.readline().startswith("listening on")
+        yield
+        server.terminate()
+        assert server.wait(timeout=10) == 0
+    finally:
+        server.kill()
+
+
 write_site(LOADS + ["one-too-many"])
 refused = subprocess.run(COMMAND, capture_output=True, text=True, timeout=30)
 assert refused.returncode == 2 and "more than 1000 loads" in refused.stderr, refused
 
 write_site(LOADS)
-server = subprocess.Popen(COMMAND, stdout=subprocess.PIPE, text=True)
-try:
-    assert server.stdout.readline().startswith("listening on")
+with running_server():
     run_blackout()
-    server.terminate()
-    assert server.wait(timeout=10) == 0
-finally:
-    server.kill()
+    second = subprocess.run(COMMAND, capture_output=True, text=True, timeout=30)
+    assert second.returncode == 1 and "already in use" in second.stderr, second
+
+# The listener works out how many callers fit from its limit on open files.
+with running_server(lambda: resource.setrlimit(resource.RLIMIT_NOFILE, (FEW_FILES, FEW_FILES))):
+    fill_with_callers()
