@@ -98,25 +98,28 @@ These hold for every site and every sequence of commands. Most of the claims are
 src/board.stet and src/simulation.stet, where they also cover any operation that's added later.
 
 - **Breakers.** One never joins two live sources that are out of step, and `close` always works on a
-  source that's in step. No `sync` is left waiting once `close` would work. That a `sync` is remembered
-  until then, and which of several goes first, is only tested.
+  source that's in step. A waiting `sync` waits until `close` would work and no longer, unless its
+  source is lost or an `open` cancels it. Which of several goes first is only tested.
 - **Speeds and phases.** They change only as time passes, or as sources that are in step join. A set
   that leaves the bus keeps the bus's. In each tick a phase moves by its speed, and a speed follows its
   trim at 0.5 Hz a second. Off the mains, the bus follows its sets' trims, weighted by their ratings.
 - **Blocks.** No generator ever gives more than its rating, or gains more than its step at once. What
   it can accept comes back no faster than one step in five seconds.
 - **Sharing.** Each set on the bus gives at least its share by rating, to the watt below, or else all
-  that it can accept. How the others divide what one can't take is only tested.
+  that it can accept. No set works harder, for its rating, than one that could accept more, give or
+  take a watt each.
 - **Priority.** The order is the site file's, and never changes. A load is never shed while a more
   trivial one has power.
 - **No needless shedding.** A load is off the bus only if the mains breaker is open and the generators
   can't accept it along with those above it, and it leaves the bus only when a source does. It's
   dropped only if the battery can't carry it either, within its inverter's rating and its reserve.
+  That's judged before any waiting breaker closes, even one that closes in the same tick.
 - **Balance.** Without the mains, the generators give exactly what the bus draws. Beside it, they give
   as much of that as they can.
 - **The battery.** It never gives more than it holds or than its inverter allows. It charges only while
   every load is on the bus, and then takes what's left, up to its charger's rating. Its energy changes
-  only as time passes, by exactly what it gives or takes.
+  only as time passes, by exactly what it gives or takes. It never spends a load's reserve on a more
+  trivial one, and never takes back a load that was shed.
 - **Fuel.** A tank gains only by `refuel`, and loses only as time passes, at the site file's rate for
   its load. No engine turns on an empty tank.
 - A refused command changes nothing, and the board's code never panics.
@@ -124,12 +127,12 @@ src/board.stet and src/simulation.stet, where they also cover any operation that
 The proofs begin at a site and a command that have been read, and end at the simulation's state. The
 rest is only tested:
 
-- Reading the site file and the requests, that a request is carried out on the source that it names,
-  and the wording and figures of replies.
+- Reading the site file and the requests, and the wording and figures of replies.
+- That each request does what it asks and no more, such as that `sync` begins a wait, that `open`
+  cancels only its own, and that `advance` goes as far as it says. Finding a source by name is proved.
 - The forecasts, the events, the real clock, and callers who act at the same time.
 - That asking for what's already so changes nothing. That's proved of the board's breakers, engines
   and mains, but not of a whole command.
 
 Generated sequences of commands run on a site with two sets, and on generated sites with four unlike
-ones. The site file's ranges are checked when the server starts, and a bad file exits with 2. The
-`full` reply is neither proved nor tested.
+ones. The site file's ranges are checked when the server starts, and a bad file exits with 2.
