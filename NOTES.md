@@ -1,27 +1,11 @@
 # Notes
 
 ## Open questions
-- **How close is "in step"?** The spec gives no window. We use a common sync-check setting: speeds
-  within 0.1 Hz and phases within 10 degrees. Voltage isn't simulated.
-- **May a small load use power that a larger, more important one can't?** We read "exact priority
-  order" as no. A load that doesn't fit keeps every load below it waiting too.
-- **Is running the battery down for a trivial load shedding "for a more trivial one"?** It can be,
-  later on. So a site can set a reserve, which the battery keeps for the loads above. With none,
-  which is the default, a trivial load can empty it just before a breakdown. The setting could be
-  required instead.
-- **Should the reserve count more load than the inverter can carry?** It does. With 3,000 kW on the
-  bus and 120 seconds of reserve, a full 50 kWh battery sheds a 100 kW load, though its 300 kW inverter
-  could give only 10 kWh in that time. The reserve could stop at the inverter's rating instead.
-- **Should a shed load come back on the battery?** It doesn't. On site.json, `start g1`, `sync g1`,
-  `advance 10` and `mains off` shed the offices as the bus dies. g1 closes in that same tick, which
-  leaves the battery room for them, but they stay dark. Taking them back would spend battery time.
-- **Should a waiting load come before even shares?** It doesn't. A set that has just joined spends its
-  step on ramping up, so a load that needs that step too waits for the ramp. With two 2,000 kW sets
-  whose steps are 100 kW, a 150 kW load waited 35 seconds. Pausing the ramp would make that a few.
-- **Should `events` tell a caller what it has missed?** It doesn't. Numbers start again at a restart,
-  so a caller who asks after its old number gets `ok 0` until they catch up. A caller who's over 10,000
-  behind sees only a gap in the numbers. Either could be an error instead.
-- **Who gives the priority order?** The site file does. Callers can't change it.
+- **How long has the mains been on when the server starts?** We count from 0 on the clock. So if the
+  controller takes over in the first minute, with the mains breaker open and the sets carrying every
+  load, it waits until 60 to sync the mains. The mains could count as steady from the start instead.
+- **Is `trim g1 99` well-formed?** We say no, so it's `bad_number` with the controller on or off. It
+  could be `automatic` instead.
 
 ## Rules that must always hold
 1. A breaker never joins two live sources that are out of step.
@@ -35,8 +19,12 @@
 7. A speed or a phase changes only as time passes, or as sources that are in step join.
 8. The priority order is the site file's, and never changes.
 9. The battery's energy changes only as time passes, and a tank gains only by `refuel`.
+10. Nothing that the controller does ever takes a load off the bus.
+11. The controller never starts a set that's locked out.
+12. Every rule that holds for a caller holds for the controller and the timetable too.
 
 ## Other rules
+- Voltage isn't simulated, so being in step is a matter of speed and phase alone.
 - The grid is always at exactly 50 Hz. An engine comes up to speed half a turn from it, and then
   follows its trim at 0.5 Hz a second.
 - A set that joins a live bus takes its speed and phase, and keeps them as it leaves. The mains pulls
@@ -44,19 +32,50 @@
 - Off the mains, the bus turns at the average of its sets' trims, weighted by their ratings. A trim
   doesn't change a set's share of the load.
 - Sets share in proportion to their ratings. One that has just joined ramps up to its share, and
-  meanwhile the others share the rest by their ratings.
+  meanwhile the others share the rest by their ratings. The ramp spends its step, so a load that needs
+  that step too waits for the ramp.
 - Beside the mains, the generators carry all that they can, and the mains makes up the rest.
 - When a source drops out, the sets that remain take only what they can accept. The other loads move
   to the battery or are shed, and come back in blocks.
 - Several loads come on together if they fit in one block. Each set can add its step, up to its
   rating, and a load that's larger than they can add together waits for another set or the mains.
+- A load that doesn't fit keeps every load below it waiting too, even one that would fit.
 - A shed load comes back only on the bus, never on the battery.
-- The battery's reserve is also kept for the more important loads that are on the bus.
+- The battery's reserve is also kept for the more important loads that are on the bus, even beyond
+  what its inverter could carry. By default there's none, so a trivial load can empty the battery.
 - The battery charges only while every load is on the bus, with whatever power is left.
 - An engine stops when its tank is dry, and stays stopped after `refuel`.
 - A `sync` has no time limit and outlives its caller's connection. It's canceled if its engine stops
   or its mains is cut. Waiting breakers are tried in the order that they were asked for, and again from
   the first whenever one closes.
-- Asking for what's already so, such as closing a closed breaker, is `ok` and changes nothing.
+- Asking for what's already so, such as closing a closed breaker, is `ok` and changes nothing. The
+  exceptions come with the controller on: `stop` locks out a stopped set, and `automatic` is still given.
+- Event numbers start again at a restart, and `events` doesn't tell a caller what it has missed.
 - Requests are in lower case, and a blank line is an unknown command. A last line with no line ending
   isn't carried out.
+
+### The timetable
+- A booking acts as `mains off` at FROM and as `mains on` at TO, with the controller on or off, and
+  does nothing in between. It acts once its tick's fuel and battery are spent, and before any waiting
+  breaker or the controller.
+- `book` is `bad_number` unless now < FROM < TO ≤ 1,000,000,000, then `overlap` if it overlaps or
+  touches another, and then `too_many` if 100 are booked. One under way counts, and one that has ended
+  doesn't.
+- `unbook` leaves the mains as it is, even for a blackout that's under way. A FROM that can't be read as
+  seconds to one place is `bad_number`, and any other at which none begins is `no_such_booking`.
+
+### The controller
+- It acts after each command and tick, once the waiting breakers have been tried. Its syncs join the
+  same line as a caller's, so a set that's already waiting can take a dead bus ahead of the mains.
+- First it syncs an open mains that has been on for 60 unbroken seconds, or sooner if a load is off the
+  bus. Those seconds count while the controller is off too.
+- The sets are needed while the mains breaker isn't closed, or a booking will begin within 120 seconds,
+  inclusive. One that's under way doesn't count, so a caller's `mains on` can end a blackout early.
+- While they're needed, it starts every stopped set that has fuel and isn't locked out. Then it trims
+  each starting or running set to 50.1 Hz and syncs it, in the site's order. Then it trims those on the
+  bus to 50, or to 50.05 while the mains waits to close.
+- While they aren't, it opens their breakers and cancels their syncs. It stops an engine that has spent
+  60 unbroken seconds under the controller, starting or running, and unneeded. `auto off` breaks that
+  count, but a repeated `auto on` or `start` doesn't.
+- While it's on, a caller's `stop` locks that set out, until a caller's `start` succeeds. A dry tank or
+  the controller's own stop locks nothing out.
