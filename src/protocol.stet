@@ -7,7 +7,7 @@ pub type Ticks = Int where 0 <= it <= units.ticks_per_hour
 
 pub type Request = query(Query) | command(Command)
 
-pub type Query = help | status | loads | events(after: Int)
+pub type Query = help | status | loads | events(after: Int) | timetable
 
 pub type Command =
   | cut_mains
@@ -20,6 +20,8 @@ pub type Command =
   | sync(source: Text)
   | open(source: Text)
   | advance(Ticks)
+  | book(from: Int, to: Int)  // In ticks on the clock.
+  | unbook(from: Int)
 
 pub const usages: List<Text> = [
   "help",
@@ -35,6 +37,9 @@ pub const usages: List<Text> = [
   "sync SOURCE",
   "open SOURCE",
   "advance SECONDS",
+  "book FROM TO",
+  "unbook FROM",
+  "timetable",
 ]
 
 pub fn parse(line: [u8]) -> Request {
@@ -56,6 +61,9 @@ pub fn parse(line: [u8]) -> Request {
     ["sync", source] => :command(:sync(source))
     ["open", source] => :command(:open(source))
     ["advance", seconds] => :command(:advance(parse_ticks(seconds) else fail Refusal.bad_number))
+    ["book", from, to] => :command(:book(parse_time(from), parse_time(to)))
+    ["unbook", from] => :command(:unbook(parse_time(from)))
+    ["timetable"] => :query(:timetable)
     [word, ..] if is_command(word) => fail Refusal.usage
     else => fail Refusal.unknown_command
   }
@@ -64,3 +72,5 @@ pub fn parse(line: [u8]) -> Request {
 fn is_command(word: Str) -> Bool { usages.any(usage => usage.cut(' ').0 == word) }
 
 fn parse_ticks(seconds: Str) -> Ticks? { Ticks.of(try units.read_seconds(seconds)) }
+
+fn parse_time(seconds: Str) -> Int { units.read_seconds(seconds) else fail Refusal.bad_number }

@@ -9,3 +9,6 @@ pub type Refusal =
   | not_live  // The source has no power to give.
   | speed_mismatch
   | phase_mismatch
+  | overlap   // The blackout overlaps or touches one that's booked.
+  | too_many  // The timetable is full.
+  | no_such_booking

@@ -15,6 +15,9 @@ pub fn answer(simulation: Simulation, query: Query) -> List<Text> {
     :loads => load_lines(simulation.board.loads)
     :events(after) => simulation.journal.page_after(after)
       .map(event => "event {event.id} seconds={in_seconds(event.at)} {event.what}")
+    :timetable => simulation.timetable.blackouts.map(
+      blackout => "blackout from={in_seconds(blackout.from)} to={in_seconds(blackout.to)}"
+    )
   }
 }
 

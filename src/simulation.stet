@@ -7,6 +7,7 @@ import ./journal { Journal }
 import ./protocol { Command }
 import ./refusal { Refusal }
 import ./site { Site }
+import ./timetable { Timetable }
 import ./units
 
 pub shared port Shared = SharedState<Simulation>
@@ -17,6 +18,7 @@ pub type Simulation {
   pub readonly now: Int = 0,  // In ticks since the server started.
   // The breakers that wait to close, oldest request first.
   pub readonly syncing: List<Source> = [],
+  pub readonly timetable: Timetable = Timetable(),
   plan: ProofOnly<Site>,
 }
   // **The site file.** No command changes the equipment or the priority order.
@@ -98,6 +100,8 @@ pub fn Simulation.run(edit self, command: Command) {
 
       @tick()
     }
+    :book(from, to) => @timetable.book(from, to, @now)
+    :unbook(from) => @timetable.unbook(from)
   }
 
   @follow_up()
@@ -117,6 +121,14 @@ pub fn keep_time() {
 fn Simulation.tick(edit self) {
   @now += 1
   @board.tick()
+  if @timetable.tick(@now) is some(change) {
+    @journal.observe(@board, @now)  // The tick's own events come first, as they do for a caller.
+    match change {
+      :begins => @board.cut_mains()
+      :ends => @board.restore_mains()
+    }
+  }
+
   @follow_up()
 }
 

@@ -1,0 +1,39 @@
+// The blackouts that are booked. Every time here is in ticks on the simulation's clock.
+import ./refusal { Refusal }
+import ./units
+
+const max_blackouts = 100
+const latest_end = 1_000_000_000 * units.ticks_per_second
+
+pub data Blackout { from: Int, to: Int } where 0 < from < to <= latest_end
+
+pub type Change = begins | ends
+
+// It holds the blackouts that haven't ended, earliest first.
+pub type Timetable { pub readonly blackouts: List<Blackout> = [] }
+
+pub fn Timetable.new() -> Timetable { Timetable {} }
+
+pub fn Timetable.book(edit self, from: Int, to: Int, now: Int) {
+  require now >= 0
+
+  if not (now < from < to <= latest_end) { fail Refusal.bad_number }
+  if @blackouts.any(other => from <= other.to and other.from <= to) { fail Refusal.overlap }
+  if @blackouts.size >= max_blackouts { fail Refusal.too_many }
+  place = @blackouts.find_where(other => other.from > to) else @blackouts.size
+  @blackouts.insert(place, Blackout { from, to })
+}
+
+pub fn Timetable.unbook(edit self, from: Int) {
+  place = @blackouts.find_where(blackout => blackout.from == from) else fail Refusal.no_such_booking
+  @blackouts.remove(place)
+}
+
+// Moves on to the next tick, `now`, and says whether a blackout begins or ends then.
+pub fn Timetable.tick(edit self, now: Int) -> Change? {
+  next = try @blackouts.first()
+  if now == next.from { return :begins }
+  if now != next.to { return none }
+  @blackouts.remove(0)
+  :ends
+}
