@@ -577,3 +577,67 @@ test "`unbook` removes just the blackout that begins then" with scenarios {
     expect ask("timetable") == ["ok 2", "blackout from=10 to=20", "blackout from=50 to=60"]
   })
 }
+
+// ## The controller
+
+fn auto_report() -> Text {
+  reply = ask("auto")
+  expect reply.size == 2 and reply[0] == "ok 1"
+  reply[1]
+}
+
+fn is_waiting(subject: Str) -> Bool { status_of(subject).ends_with(" sync=waiting") }
+
+test "the controller takes over the breakers and the trims, and gives them back" with scenarios {
+  with_example_site(() => {
+    expect auto_report() == "auto state=off"
+    order(["open mains", "auto on"])
+    expect status_of("mains") == "state=closed kw=1300"
+    expect not events_after(0).any(event => event.contains("generator"))
+    for line in ["close g1", "open mains", "sync nobody", "trim g1 50"] {
+      expect ask(line) == ["err automatic"]
+    }
+
+    for line in ["close", "auto maybe"] { expect ask(line) == ["err usage"] }
+    expect ask("trim g1 99") == ["err bad_number"]
+
+    order(["auto off"])
+    expect auto_report() == "auto state=off"
+    order(["trim g1 50"])
+  })
+}
+
+test "the mains' 60 seconds count while the controller is off, and from the clock's 0"
+    with scenarios {
+  with_server(() => {
+    order(["trim g1 50.1", "trim g2 50.1", "start g1", "start g2", "sync g1", "sync g2"])
+    order(["advance 30", "open mains"])
+    has_dipped = each(false, true)
+    if has_dipped { order(["mains off", "mains on"]) }
+    order(["advance 10", "auto on"])
+
+    advance_to(if has_dipped { "89.9" } else { "59.9" })
+    expect status_of("mains").starts_with("state=open ") and not is_waiting("mains")
+    order(["advance 0.1"])
+    expect status_of("mains").starts_with("state=closed ")
+  })
+}
+
+test "the sets are needed for a blackout that's near, but not for one under way" with scenarios {
+  with_server(() => {
+    order(["book 1 200", "book 250 300", "advance 1", "mains on", "auto on"])
+    advance_to("129.9")
+    expect auto_report() == "auto state=standby"
+    advance_to("130")
+    expect auto_report() == "auto state=active"
+    order(["unbook 250"])
+    expect auto_report() == "auto state=standby"
+  })
+}
+
+test "`help` lists the timetable's requests and the controller's" with scenarios {
+  with_server(() => {
+    expect ask("help").last_items(4)
+      == ["book FROM TO", "unbook FROM", "timetable", "auto [on|off]"]
+  })
+}

@@ -7,7 +7,7 @@ pub type Ticks = Int where 0 <= it <= units.ticks_per_hour
 
 pub type Request = query(Query) | command(Command)
 
-pub type Query = help | status | loads | events(after: Int) | timetable
+pub type Query = help | status | loads | events(after: Int) | timetable | auto
 
 pub type Command =
   | cut_mains
@@ -22,6 +22,7 @@ pub type Command =
   | advance(Ticks)
   | book(from: Int, to: Int)  // In ticks on the clock.
   | unbook(from: Int)
+  | auto(is_on: Bool)
 
 pub const usages: List<Text> = [
   "help",
@@ -40,6 +41,7 @@ pub const usages: List<Text> = [
   "book FROM TO",
   "unbook FROM",
   "timetable",
+  "auto [on|off]",
 ]
 
 pub fn parse(line: [u8]) -> Request {
@@ -64,6 +66,9 @@ pub fn parse(line: [u8]) -> Request {
     ["book", from, to] => :command(:book(parse_time(from), parse_time(to)))
     ["unbook", from] => :command(:unbook(parse_time(from)))
     ["timetable"] => :query(:timetable)
+    ["auto"] => :query(:auto)
+    ["auto", "on"] => :command(:auto(true))
+    ["auto", "off"] => :command(:auto(false))
     [word, ..] if is_command(word) => fail Refusal.usage
     else => fail Refusal.unknown_command
   }

@@ -12,3 +12,4 @@ pub type Refusal =
   | overlap   // The blackout overlaps or touches one that's booked.
   | too_many  // The timetable is full.
   | no_such_booking
+  | automatic  // The controller is on, and the breakers and trims are its to work.

@@ -18,6 +18,7 @@ pub fn answer(simulation: Simulation, query: Query) -> List<Text> {
     :timetable => simulation.timetable.blackouts.map(
       blackout => "blackout from={in_seconds(blackout.from)} to={in_seconds(blackout.to)}"
     )
+    :auto => ["auto state={simulation.controller_state().name}"]
   }
 }
 

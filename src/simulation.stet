@@ -3,22 +3,24 @@
 import shared_state { SharedState, Visitor }
 import tasks
 import ./board { Board, Source }
+import ./controller { Action, Controller }
 import ./journal { Journal }
 import ./protocol { Command }
 import ./refusal { Refusal }
 import ./site { Site }
 import ./timetable { Timetable }
-import ./units
+import ./units { Time }
 
 pub shared port Shared = SharedState<Simulation>
 
 pub type Simulation {
   pub readonly board: Board,
   pub readonly journal: Journal,
-  pub readonly now: Int = 0,  // In ticks since the server started.
+  pub readonly now: Time = 0,
   // The breakers that wait to close, oldest request first.
   pub readonly syncing: List<Source> = [],
   pub readonly timetable: Timetable = Timetable(),
+  pub readonly controller: Controller = Controller(),
   plan: ProofOnly<Site>,
 }
   // **The site file.** No command changes the equipment or the priority order.
@@ -77,6 +79,10 @@ pub fn Simulation.run(edit self, command: Command) {
     every source in old @syncing { @remembers(source) }
   }
 
+  if @controller.is_on and command is :trim(_, _) | :close(_) | :sync(_) | :open(_) {
+    fail Refusal.automatic
+  }
+
   match command {
     :cut_mains => @board.cut_mains()
     :restore_mains => @board.restore_mains()
@@ -102,9 +108,11 @@ pub fn Simulation.run(edit self, command: Command) {
     }
     :book(from, to) => @timetable.book(from, to, @now)
     :unbook(from) => @timetable.unbook(from)
+    :auto(is_on) => @controller.switch(is_on)
   }
 
   @follow_up()
+  @run_controller()
 }
 
 // Makes the simulation follow the real clock, until the server stops. Each tick is due at a fixed
@@ -127,6 +135,29 @@ fn Simulation.tick(edit self) {
       :begins => @board.cut_mains()
       :ends => @board.restore_mains()
     }
+  }
+
+  @follow_up()
+  @run_controller()
+}
+
+pub fn Simulation.controller_state(self) -> controller.State {
+  @controller.state(@board, @timetable, @now)
+}
+
+// Lets the controller act until it has nothing left to do. One action can call for the next, as
+// when the mains closes and the sets are no longer needed.
+fn Simulation.run_controller(edit self) {
+  loop {
+    state = @controller_state()
+    @controller.observe(@board, @now)
+    @carry_out(@controller.next_action(state, @board, @syncing, @now) else return)
+  }
+}
+
+fn Simulation.carry_out(edit self, action: Action) {
+  match action {
+    :sync(source) => @syncing.push_unique(source)
   }
 
   @follow_up()

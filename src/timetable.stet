@@ -1,6 +1,6 @@
 // The blackouts that are booked. Every time here is in ticks on the simulation's clock.
 import ./refusal { Refusal }
-import ./units
+import ./units { Time }
 
 const max_blackouts = 100
 const latest_end = 1_000_000_000 * units.ticks_per_second
@@ -14,9 +14,7 @@ pub type Timetable { pub readonly blackouts: List<Blackout> = [] }
 
 pub fn Timetable.new() -> Timetable { Timetable {} }
 
-pub fn Timetable.book(edit self, from: Int, to: Int, now: Int) {
-  require now >= 0
-
+pub fn Timetable.book(edit self, from: Int, to: Int, now: Time) {
   if not (now < from < to <= latest_end) { fail Refusal.bad_number }
   if @blackouts.any(other => from <= other.to and other.from <= to) { fail Refusal.overlap }
   if @blackouts.size >= max_blackouts { fail Refusal.too_many }
@@ -29,8 +27,13 @@ pub fn Timetable.unbook(edit self, from: Int) {
   @blackouts.remove(place)
 }
 
+// One that has already begun doesn't count.
+pub fn Timetable.begins_within(self, ticks: Int, now: Time) -> Bool {
+  @blackouts.any(blackout => 0 < blackout.from - now <= ticks)
+}
+
 // Moves on to the next tick, `now`, and says whether a blackout begins or ends then.
-pub fn Timetable.tick(edit self, now: Int) -> Change? {
+pub fn Timetable.tick(edit self, now: Time) -> Change? {
   next = try @blackouts.first()
   if now == next.from { return :begins }
   if now != next.to { return none }

@@ -1,0 +1,56 @@
+// The automatic controller. It only decides, and the simulation carries out each of its actions in
+// the same way as a caller's.
+import ./board { Board, Source }
+import ./timetable { Timetable }
+import ./units { Time }
+
+// How long the mains has to stay on before it's trusted.
+const steady_ticks = 60 * units.ticks_per_second
+
+// How long before a booked blackout the sets are needed.
+const warning_ticks = 120 * units.ticks_per_second
+
+pub type State = off | standby | active
+
+pub type Action = sync(Source)
+
+pub type Controller { pub readonly is_on: Bool = false, mains_on_since: Time? = 0 }
+
+pub fn Controller.new() -> Controller { Controller {} }
+
+pub fn Controller.switch(edit self, is_on: Bool) { @is_on = is_on }
+
+// It's active while the sets are needed.
+pub fn Controller.state(self, board: Board, timetable: Timetable, now: Time) -> State {
+  if not @is_on { return :off }
+  are_needed = board.mains is not :closed or timetable.begins_within(warning_ticks, now)
+  if are_needed { :active } else { :standby }
+}
+
+// Keeps its timers. It has to see every change to the board, even while it's off.
+pub fn Controller.observe(edit self, board: Board, now: Time) {
+  @mains_on_since = if board.mains is :off { none } else { @mains_on_since else now }
+}
+
+// Returns none if it has nothing left to do.
+pub fn Controller.next_action(
+  self,
+  state: State,
+  board: Board,
+  syncing: [Source],
+  now: Time,
+) -> Action? {
+  if state is :off { return none }
+  if @wants_mains(board, now) and not syncing.has(:mains) { return :sync(:mains) }
+  none
+}
+
+fn Controller.wants_mains(self, board: Board, now: Time) -> Bool {
+  board.mains is :open
+    and (has_lasted(@mains_on_since, steady_ticks, now)
+      or board.loads.on_bus < board.loads.list.size)
+}
+
+fn has_lasted(since: Time?, ticks: Int, now: Time) -> Bool {
+  since is some(start) and now - start >= ticks
+}
