@@ -2,7 +2,7 @@
 // the same way as a caller's.
 import ./board { Board, Source }
 import ./timetable { Timetable }
-import ./units { Time }
+import ./units { Millihertz, Time }
 
 // How long the mains has to stay on before it's trusted.
 const steady_ticks = 60 * units.ticks_per_second
@@ -10,9 +10,15 @@ const steady_ticks = 60 * units.ticks_per_second
 // How long before a booked blackout the sets are needed.
 const warning_ticks = 120 * units.ticks_per_second
 
+// Sources at one speed never drift into phase. So a joining set runs faster than the bus, which
+// runs faster than the grid while the mains waits to close.
+const joining_speed = 50_100
+const returning_speed = 50_050
+const normal_speed = 50_000
+
 pub type State = off | standby | active
 
-pub type Action = sync(Source)
+pub type Action = start(index: Size) | trim(index: Size, speed: Millihertz) | sync(Source)
 
 pub type Controller { pub readonly is_on: Bool = false, mains_on_since: Time? = 0 }
 
@@ -42,6 +48,25 @@ pub fn Controller.next_action(
 ) -> Action? {
   if state is :off { return none }
   if @wants_mains(board, now) and not syncing.has(:mains) { return :sync(:mains) }
+  if state is :active { next_while_needed(board, syncing) } else { none }
+}
+
+fn next_while_needed(board: Board, syncing: [Source]) -> Action? {
+  for index, set in board.generators {
+    if set.engine is :stopped and set.fuel > 0 { return :start(index) }
+  }
+
+  for index, set in board.generators {
+    if not set.is_idling() { continue }
+    if set.trim != joining_speed { return :trim(index, joining_speed) }
+    if not syncing.has(:generator(index)) { return :sync(:generator(index)) }
+  }
+
+  bus_speed = if syncing.has(:mains) { returning_speed } else { normal_speed }
+  for index, set in board.generators {
+    if set.is_online() and set.trim != bus_speed { return :trim(index, bus_speed) }
+  }
+
   none
 }
 

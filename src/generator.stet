@@ -64,6 +64,9 @@ pub fn Generator.start(edit self) {
 
 pub fn Generator.is_online(self) -> Bool { @engine is :online }
 
+// Whether its engine is turning with its breaker open.
+pub fn Generator.is_idling(self) -> Bool { @engine is :starting(_) | :running(_) }
+
 // Only the board can tell whether this is safe.
 pub fn Generator.close_breaker(edit self) {
   require @engine is :running(_)

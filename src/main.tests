@@ -641,3 +641,99 @@ test "`help` lists the timetable's requests and the controller's" with scenarios
       == ["book FROM TO", "unbook FROM", "timetable", "auto [on|off]"]
   })
 }
+
+// This field of each set's line in `status`.
+fn each_sets(field: Str) -> List<Text> {
+  ask("status")
+    .filter(line => line.starts_with("generator "))
+    .map(line => "{(line.cut_text(" {field}=").1 else "").cut(' ').0}")
+}
+
+test "the controller brings the sets on ahead of a booked blackout" with scenarios {
+  with_example_site(() => {
+    order(["auto on", "book 600 7800"])
+    advance_to("479.9")
+    expect auto_report() == "auto state=standby"
+    advance_to("480")
+    expect auto_report() == "auto state=active"
+
+    advance_to("600")
+    expect each_sets("kw") == ["520", "520", "260"]
+    expect status_of("battery").starts_with("state=idle kw=0 kwh=200 ")
+    advance_to("7800")
+    expect ask("timetable") == ["ok 0"]
+
+    expect events_after(0) == [
+      "480 generator g1 state=starting",
+      "480 generator g2 state=starting",
+      "480 generator g3 state=starting",
+      "490 generator g1 state=running",
+      "492 generator g2 state=running",
+      "494.8 generator g1 state=online",
+      "495 generator g3 state=running",
+      "496.8 generator g2 state=online",
+      "499.8 generator g3 state=online",
+      "600 mains state=off",
+      "7800 mains state=open",
+    ]
+  })
+}
+
+test "the controller meets a blackout that comes with no warning" with scenarios {
+  with_example_site(() => {
+    order(["auto on", "mains off"])
+    expect each_sets("state") == ["starting", "starting", "starting"]
+    advance_to("20")
+    early = events_after(0)
+    expect early.filter(event => event.ends_with("online")) == [
+      "10 generator g1 state=online",
+      "12 generator g2 state=online",
+      "15 generator g3 state=online",
+    ]
+    expect supplies().all(supply => supply == "bus")
+    expect each_sets("trim_hz") == ["50", "50", "50"]
+
+    advance_to("120")
+    order(["mains on"])
+    advance_to("179.9")
+    expect status_of("mains").starts_with("state=open ") and not is_waiting("mains")
+    advance_to("180")
+    expect is_waiting("mains") and each_sets("trim_hz") == ["50.05", "50.05", "50.05"]
+    advance_to("190")
+    expect status_of("mains").starts_with("state=closed ")
+    expect not events_after(early.size).any(event => event.contains(" load "))
+  })
+}
+
+test "a false return starts the mains' 60 seconds again, and a second `mains on` doesn't"
+    with scenarios {
+  with_example_site(() => {
+    order(["auto on", "mains off", "advance 120", "mains on", "advance 30", "mains off"])
+    order(["advance 10", "mains on", "advance 40", "mains on"])
+    advance_to("219.9")
+    expect status_of("mains").starts_with("state=open ") and not is_waiting("mains")
+    advance_to("220")
+    expect is_waiting("mains")
+    advance_to("230")
+    expect status_of("mains").starts_with("state=closed ")
+  })
+}
+
+test "the controller starts a dry set as soon as it's refuelled" with scenarios {
+  with_example_site(() => {
+    order(["auto on", "mains off"])
+    advance_to("25400")
+    expect each_sets("state") == ["stopped", "stopped", "stopped"]
+    expect each_sets("litres") == ["0", "0", "0"]
+    expect auto_report() == "auto state=active"
+
+    order(["refuel g3"])
+    expect each_sets("state") == ["stopped", "stopped", "starting"]
+    advance_to("25415")
+    expect events_after(0).last_items(3) == [
+      "25415 generator g3 state=online",
+      "25415 load life-safety supply=bus",
+      "25415 load network supply=bus",
+    ]
+  })
+}

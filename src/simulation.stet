@@ -157,6 +157,8 @@ fn Simulation.run_controller(edit self) {
 
 fn Simulation.carry_out(edit self, action: Action) {
   match action {
+    :start(index) => @board.start(index) catch _ { panic("it only starts a set that has fuel") }
+    :trim(index, speed) => @board.trim(index, speed)
     :sync(source) => @syncing.push_unique(source)
   }
 
