@@ -10,6 +10,9 @@ const steady_ticks = 60 * units.ticks_per_second
 // How long before a booked blackout the sets are needed.
 const warning_ticks = 120 * units.ticks_per_second
 
+// How long an engine idles unneeded before it's stopped.
+const cooling_ticks = 60 * units.ticks_per_second
+
 // Sources at one speed never drift into phase. So a joining set runs faster than the bus, which
 // runs faster than the grid while the mains waits to close.
 const joining_speed = 50_100
@@ -18,11 +21,24 @@ const normal_speed = 50_000
 
 pub type State = off | standby | active
 
-pub type Action = start(index: Size) | trim(index: Size, speed: Millihertz) | sync(Source)
+pub type Action =
+  | start(index: Size)
+  | stop(index: Size)
+  | trim(index: Size, speed: Millihertz)
+  | sync(Source)
+  | open(Source)
 
-pub type Controller { pub readonly is_on: Bool = false, mains_on_since: Time? = 0 }
+pub type Controller {
+  pub readonly is_on: Bool = false,
+  mains_on_since: Time? = 0,
+  unneeded_since: List<Time?>,  // For each set, if it's idling on standby.
+}
 
-pub fn Controller.new() -> Controller { Controller {} }
+pub fn Controller.new(board: Board) -> Controller {
+  Controller { unneeded_since: List.filled(board.generators.size, none) }
+}
+
+pub fn Controller.fits(self, board: Board) -> Bool { @unneeded_since.size == board.generators.size }
 
 pub fn Controller.switch(edit self, is_on: Bool) { @is_on = is_on }
 
@@ -34,8 +50,17 @@ pub fn Controller.state(self, board: Board, timetable: Timetable, now: Time) -> 
 }
 
 // Keeps its timers. It has to see every change to the board, even while it's off.
-pub fn Controller.observe(edit self, board: Board, now: Time) {
+pub fn Controller.observe(edit self, state: State, board: Board, now: Time) {
+  require @fits(board)
+
   @mains_on_since = if board.mains is :off { none } else { @mains_on_since else now }
+  for index, edit since in @unneeded_since {
+    since = if state is :standby and board.generators[index].is_idling() {
+      since else now
+    } else {
+      none
+    }
+  }
 }
 
 // Returns none if it has nothing left to do.
@@ -46,9 +71,15 @@ pub fn Controller.next_action(
   syncing: [Source],
   now: Time,
 ) -> Action? {
+  require @fits(board)
+
   if state is :off { return none }
   if @wants_mains(board, now) and not syncing.has(:mains) { return :sync(:mains) }
-  if state is :active { next_while_needed(board, syncing) } else { none }
+  if state is :active {
+    next_while_needed(board, syncing)
+  } else {
+    @next_on_standby(board, syncing, now)
+  }
 }
 
 fn next_while_needed(board: Board, syncing: [Source]) -> Action? {
@@ -68,6 +99,16 @@ fn next_while_needed(board: Board, syncing: [Source]) -> Action? {
   }
 
   none
+}
+
+fn Controller.next_on_standby(self, board: Board, syncing: [Source], now: Time) -> Action? {
+  require @fits(board)
+
+  for index, set in board.generators {
+    if set.is_online() or syncing.has(:generator(index)) { return :open(:generator(index)) }
+  }
+
+  :stop(try @unneeded_since.find_where(since => has_lasted(since, cooling_ticks, now)))
 }
 
 fn Controller.wants_mains(self, board: Board, now: Time) -> Bool {

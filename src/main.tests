@@ -601,6 +601,14 @@ test "the controller takes over the breakers and the trims, and gives them back"
     for line in ["close", "auto maybe"] { expect ask(line) == ["err usage"] }
     expect ask("trim g1 99") == ["err bad_number"]
 
+    seen = events_after(0).size
+    order(["start g1", "advance 100"])
+    expect events_after(seen) == [
+      "0 generator g1 state=starting",
+      "10 generator g1 state=running",
+      "60 generator g1 state=stopped",
+    ]
+
     order(["auto off"])
     expect auto_report() == "auto state=off"
     order(["trim g1 50"])
@@ -649,7 +657,7 @@ fn each_sets(field: Str) -> List<Text> {
     .map(line => "{(line.cut_text(" {field}=").1 else "").cut(' ').0}")
 }
 
-test "the controller brings the sets on ahead of a booked blackout" with scenarios {
+test "the controller carries the site through a booked blackout" with scenarios {
   with_example_site(() => {
     order(["auto on", "book 600 7800"])
     advance_to("479.9")
@@ -663,6 +671,7 @@ test "the controller brings the sets on ahead of a booked blackout" with scenari
     advance_to("7800")
     expect ask("timetable") == ["ok 0"]
 
+    advance_to("7920")
     expect events_after(0) == [
       "480 generator g1 state=starting",
       "480 generator g2 state=starting",
@@ -675,6 +684,13 @@ test "the controller brings the sets on ahead of a booked blackout" with scenari
       "499.8 generator g3 state=online",
       "600 mains state=off",
       "7800 mains state=open",
+      "7860 mains state=closed",
+      "7860 generator g1 state=running",
+      "7860 generator g2 state=running",
+      "7860 generator g3 state=running",
+      "7920 generator g1 state=stopped",
+      "7920 generator g2 state=stopped",
+      "7920 generator g3 state=stopped",
     ]
   })
 }
@@ -701,6 +717,9 @@ test "the controller meets a blackout that comes with no warning" with scenarios
     expect is_waiting("mains") and each_sets("trim_hz") == ["50.05", "50.05", "50.05"]
     advance_to("190")
     expect status_of("mains").starts_with("state=closed ")
+    advance_to("250")
+    expect each_sets("state") == ["stopped", "stopped", "stopped"]
+    expect each_sets("trim_hz") == ["50.05", "50.05", "50.05"]
     expect not events_after(early.size).any(event => event.contains(" load "))
   })
 }
@@ -735,5 +754,41 @@ test "the controller starts a dry set as soon as it's refuelled" with scenarios 
       "25415 load life-safety supply=bus",
       "25415 load network supply=bus",
     ]
+  })
+}
+
+test "after a short dip the mains closes at once, and no set joins" with scenarios {
+  with_example_site(() => {
+    order(["auto on", "mains off", "advance 5", "mains on"])
+    expect events_after(0).has("5 mains state=closed")
+    advance_to("64.9")
+    expect each_sets("state") == ["running", "running", "running"]
+    advance_to("65")
+    expect each_sets("state") == ["stopped", "stopped", "stopped"]
+    expect not events_after(0).any(event => event.ends_with("online"))
+  })
+}
+
+test "an engine's 60 seconds have to be unbroken" with scenarios {
+  with_example_site(() => {
+    (interruption, stop_seconds) = each(
+      ("auto on,start g1,start g2,refuel g1", "60"),
+      ("auto off,auto on", "90"),
+      ("auto off,advance 100,auto on", "190"),
+      ("stop g1,start g1", "90"),
+      ("mains off,mains on", "98.9"),  // g1 takes the dead bus, so the mains waits until 38.9.
+      ("book 100 200,unbook 100", "90"),
+    )
+    order(["auto on", "start g1", "advance 30"] + interruption.split(',').list() + ["advance 100"])
+    expect events_after(0).last_where(event => event.contains(" g1 "))
+      == "{stop_seconds} generator g1 state=stopped"
+  })
+}
+
+test "an unneeded engine is stopped even if it's still starting" with scenarios {
+  slow_site = test_site.replace(`"start_seconds": 5`, `"start_seconds": 90`)
+  with_flags(["--manual-clock"], slow_site, () => {
+    order(["auto on", "start g1", "advance 100"])
+    expect events_after(0) == ["0 generator g1 state=starting", "60 generator g1 state=stopped"]
   })
 }

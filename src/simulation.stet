@@ -20,11 +20,11 @@ pub type Simulation {
   // The breakers that wait to close, oldest request first.
   pub readonly syncing: List<Source> = [],
   pub readonly timetable: Timetable = Timetable(),
-  pub readonly controller: Controller = Controller(),
+  pub readonly controller: Controller,
   plan: ProofOnly<Site>,
 }
   // **The site file.** No command changes the equipment or the priority order.
-  claim @board.is_built_to(@plan)
+  claim @board.is_built_to(@plan) and @controller.fits(@board)
   claim every method { @plan == old @plan }
   // **Sync.** A breaker waits only while its source is available and `close` would be refused.
   claim every method {
@@ -56,7 +56,12 @@ pub fn Simulation.new(plan: Site) -> Simulation {
   claim result.board.is_built_to(plan) and result.waits_only_as_needed()
 
   board = Board(plan)
-  Simulation { board, journal: Journal(board), plan: proof_only(plan) }
+  Simulation {
+    board,
+    journal: Journal(board),
+    controller: Controller(board),
+    plan: proof_only(plan),
+  }
 }
 
 fn Simulation.visit_tables(edit self, edit visitor: Visitor) { @journal.visit_tables(edit visitor) }
@@ -96,11 +101,7 @@ pub fn Simulation.run(edit self, command: Command) {
       if not @board.is_available(source) { fail Refusal.not_live }
       @syncing.push_unique(source)
     }
-    :open(name) => {
-      source = @board.source_named(name)
-      @board.open(source)
-      @syncing.retain(waiting => waiting != source)
-    }
+    :open(name) => open_and_cancel(@board.source_named(name), edit @board, edit @syncing)
     :advance(ticks) => for _ in 0..ticks {
       invariant every source in old @syncing { @remembers(source) }
 
@@ -150,7 +151,7 @@ pub fn Simulation.controller_state(self) -> controller.State {
 fn Simulation.run_controller(edit self) {
   loop {
     state = @controller_state()
-    @controller.observe(@board, @now)
+    @controller.observe(state, @board, @now)
     @carry_out(@controller.next_action(state, @board, @syncing, @now) else return)
   }
 }
@@ -158,11 +159,18 @@ fn Simulation.run_controller(edit self) {
 fn Simulation.carry_out(edit self, action: Action) {
   match action {
     :start(index) => @board.start(index) catch _ { panic("it only starts a set that has fuel") }
+    :stop(index) => @board.stop(index)
     :trim(index, speed) => @board.trim(index, speed)
     :sync(source) => @syncing.push_unique(source)
+    :open(source) => open_and_cancel(source, edit @board, edit @syncing)
   }
 
   @follow_up()
+}
+
+fn open_and_cancel(source: Source, edit board: Board, edit syncing: List<Source>) {
+  board.open(source)
+  syncing.retain(waiting => waiting != source)
 }
 
 // Records a change to the board, and closes the waiting breakers that it has brought into step.
