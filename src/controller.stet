@@ -30,17 +30,34 @@ pub type Action =
 
 pub type Controller {
   pub readonly is_on: Bool = false,
+  pub readonly locked_out: List<Bool>,  // For each set.
   mains_on_since: Time? = 0,
   unneeded_since: List<Time?>,  // For each set, if it's idling on standby.
 }
 
 pub fn Controller.new(board: Board) -> Controller {
-  Controller { unneeded_since: List.filled(board.generators.size, none) }
+  count = board.generators.size
+  Controller { locked_out: List.filled(count, false), unneeded_since: List.filled(count, none) }
 }
 
-pub fn Controller.fits(self, board: Board) -> Bool { @unneeded_since.size == board.generators.size }
+pub fn Controller.fits(self, board: Board) -> Bool {
+  @locked_out.size == board.generators.size and @unneeded_since.size == board.generators.size
+}
 
 pub fn Controller.switch(edit self, is_on: Bool) { @is_on = is_on }
+
+// While it's on, a caller's `stop` is a breakdown.
+pub fn Controller.note_stop(edit self, index: Size) {
+  require index < @locked_out.size
+
+  if @is_on { @locked_out[index] = true }
+}
+
+pub fn Controller.unlock(edit self, index: Size) {
+  require index < @locked_out.size
+
+  @locked_out[index] = false
+}
 
 // It's active while the sets are needed.
 pub fn Controller.state(self, board: Board, timetable: Timetable, now: Time) -> State {
@@ -76,15 +93,17 @@ pub fn Controller.next_action(
   if state is :off { return none }
   if @wants_mains(board, now) and not syncing.has(:mains) { return :sync(:mains) }
   if state is :active {
-    next_while_needed(board, syncing)
+    @next_while_needed(board, syncing)
   } else {
     @next_on_standby(board, syncing, now)
   }
 }
 
-fn next_while_needed(board: Board, syncing: [Source]) -> Action? {
+fn Controller.next_while_needed(self, board: Board, syncing: [Source]) -> Action? {
+  require @fits(board)
+
   for index, set in board.generators {
-    if set.engine is :stopped and set.fuel > 0 { return :start(index) }
+    if set.engine is :stopped and set.fuel > 0 and not @locked_out[index] { return :start(index) }
   }
 
   for index, set in board.generators {

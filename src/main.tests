@@ -792,3 +792,54 @@ test "an unneeded engine is stopped even if it's still starting" with scenarios 
     expect events_after(0) == ["0 generator g1 state=starting", "60 generator g1 state=stopped"]
   })
 }
+
+test "a breakdown locks a set out until a caller starts it" with scenarios {
+  with_example_site(() => {
+    order(["auto on", "mains off", "advance 120", "stop g2", "advance 60"])
+    expect each_sets("state") == ["online", "stopped", "online"]
+    expect each_sets("kw") == ["600", "", "300"]
+    expect status_of("battery").starts_with("state=discharging kw=400 ")
+    expect auto_report() == "auto state=active locked=g2"
+    order(["refuel g2", "auto off", "auto on"])
+    expect auto_report() == "auto state=active locked=g2"
+
+    order(["start g2"])
+    expect auto_report() == "auto state=active"
+    advance_to("200")
+    expect events_after(0).has("192 generator g2 state=online")
+    expect supplies().all(supply => supply == "bus")
+  })
+}
+
+test "`stop` locks out even a stopped set, but only with the controller on" with scenarios {
+  with_example_site(() => {
+    order(["stop g2", "auto on", "stop g3", "stop g1"])
+    expect auto_report() == "auto state=standby locked=g1,g3"
+    order(["auto off", "start g1", "stop g1", "stop g3"])
+    expect auto_report() == "auto state=off locked=g3"
+  })
+}
+
+test "a `start` that's refused doesn't unlock a set" with scenarios {
+  with_server(() => {
+    order(["auto on", "mains off", "advance 1200", "stop g2"])
+    expect ask("start g2") == ["err no_fuel"]
+    order(["refuel g2"])
+    expect auto_report() == "auto state=active locked=g2"
+    expect each_sets("state") == ["online", "stopped"]
+  })
+}
+
+test "`auto off` leaves everything as it is, and then the controller does no more" with scenarios {
+  with_example_site(() => {
+    order(["auto on", "stop g3", "mains off", "advance 11"])
+    before = ask("status")
+    order(["auto off"])
+    expect ask("status") == before and is_waiting("generator g2")
+
+    order(["mains on", "advance 600"])
+    expect each_sets("state") == ["online", "online", "stopped"]
+    expect each_sets("trim_hz") == ["50", "50.1", "50.4"]
+    expect status_of("mains").starts_with("state=open ")
+  })
+}

@@ -18,7 +18,7 @@ pub fn answer(simulation: Simulation, query: Query) -> List<Text> {
     :timetable => simulation.timetable.blackouts.map(
       blackout => "blackout from={in_seconds(blackout.from)} to={in_seconds(blackout.to)}"
     )
-    :auto => ["auto state={simulation.controller_state().name}"]
+    :auto => [auto_line(simulation)]
   }
 }
 
@@ -119,4 +119,14 @@ fn load_lines(loads: Loads) -> List<Text> {
     load = loads.list[rank]
     "load {load.name} kw={in_thousands(load.watts())} supply={loads.supply(rank).name}"
   })
+}
+
+fn auto_line(simulation: Simulation) -> Text {
+  var locked = List<Text>()
+  for index, set in simulation.board.generators {
+    if simulation.controller.locked_out[index] { locked.push(set.rating.name) }
+  }
+
+  line = "auto state={simulation.controller_state().name}"
+  if locked.is_empty() { line } else { "{line} locked={locked.join(",")}" }
 }

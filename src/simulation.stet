@@ -91,8 +91,16 @@ pub fn Simulation.run(edit self, command: Command) {
   match command {
     :cut_mains => @board.cut_mains()
     :restore_mains => @board.restore_mains()
-    :start(name) => @board.start(@board.generator_named(name))
-    :stop(name) => @board.stop(@board.generator_named(name))
+    :start(name) => {
+      index = @board.generator_named(name)
+      @board.start(index)
+      @controller.unlock(index)
+    }
+    :stop(name) => {
+      index = @board.generator_named(name)
+      @board.stop(index)
+      @controller.note_stop(index)
+    }
     :trim(name, speed) => @board.trim(@board.generator_named(name), speed)
     :refuel(name) => @board.refuel(@board.generator_named(name))
     :close(name) => @board.close(@board.source_named(name))
