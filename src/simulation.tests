@@ -7,6 +7,7 @@ const test_site: [u8] = embed "test_site.json"
 type Unit = mains | g1 | g2 | g3 | g4
 type Speed = Int where 49_850 <= it <= 50_150  // Near enough to come into step.
 type Pause = Int where 1 <= it <= 1_200
+type Notice = Int where 0 <= it <= 2_400
 
 type Step =
   | cut
@@ -19,6 +20,9 @@ type Step =
   | sync(Unit)
   | open(Unit)
   | advance(Pause)
+  | book(notice: Notice, length: Pause)
+  | unbook(place: Few)
+  | auto(is_on: Bool)
 
 // A site with fewer than four sets uses its own over again.
 fn Unit.name_on(self, board: Board) -> Text {
@@ -26,7 +30,8 @@ fn Unit.name_on(self, board: Board) -> Text {
   board.generators[(Int(self) - 1) % board.generators.size].rating.name
 }
 
-fn Step.command(self, board: Board) -> Command {
+fn Step.command(self, state: Simulation) -> Command {
+  board = state.board
   match self {
     :cut => :cut_mains
     :restore => :restore_mains
@@ -38,6 +43,9 @@ fn Step.command(self, board: Board) -> Command {
     :sync(unit) => :sync(unit.name_on(board))
     :open(unit) => :open(unit.name_on(board))
     :advance(ticks) => :advance(ticks)
+    :book(notice, length) => :book(state.now + notice, state.now + notice + length)
+    :unbook(place) => :unbook(state.timetable.blackouts.get(place - 1)?.from else 0)
+    :auto(is_on) => :auto(is_on)
   }
 }
 
@@ -113,7 +121,7 @@ fn each_site(layout: Layout) -> Simulation {
 }
 
 fn Simulation.attempt(edit self, step: Step) {
-  @run(step.command(@board)) catch _ {}
+  @run(step.command(self)) catch _ {}
 }
 
 fn Simulation.after(self, steps: [Step]) -> Simulation {
@@ -125,13 +133,14 @@ fn Simulation.after(self, steps: [Step]) -> Simulation {
 // ## Rules
 
 fn Simulation.everything(self) -> List<Text> {
-  reports.answer(self, :status) + reports.answer(self, :loads) + reports.answer(self, :events(0))
+  queries: List<protocol.Query> = [:status, :loads, :events(0), :timetable, :auto]
+  queries.flat_map(query => reports.answer(self, query))
 }
 
 test "a refused command changes nothing" (layout: Layout, steps: List<Step>, last: Step) {
   var state = each_site(layout).after(steps)
   before = state.everything()
-  state.run(last.command(state.board)) catch _ { expect state.everything() == before }
+  state.run(last.command(state)) catch _ { expect state.everything() == before }
 }
 
 test "it makes no difference how a wait is divided" (
@@ -180,8 +189,8 @@ test "the battery drops its next load just when it said it would" (
   layout: Layout,
   steps: List<Step>,
 ) {
-  var state =
-    each_site(layout).after(steps + [:stop(:g1), :stop(:g2), :stop(:g3), :stop(:g4), :cut])
+  var state = each_site(layout)
+    .after(steps + [:auto(false), :stop(:g1), :stop(:g2), :stop(:g3), :stop(:g4), :cut])
   forecast = state.board.loads.ticks_until_shed(state.board.battery) else return
   supplied = state.board.loads.supplied
   state.run(:advance(forecast - 1))
@@ -193,6 +202,7 @@ test "the battery drops its next load just when it said it would" (
 test "two sets on the bus settle at shares that match their ratings" (steps: List<Step>) {
   // This brings them into step with each other, whatever the steps did.
   joining: List<Step> = [
+    :auto(false),
     :cut,
     :refuel(:g1),
     :refuel(:g2),
@@ -254,15 +264,22 @@ test "two sets of one rating share alike while a third ramps up, whatever their 
 fn Simulation.needless_commands(self) -> List<Command> {
   var commands: List<Command> = [
     :advance(0),
+    :auto(@controller.is_on),
     if @board.mains is :off { :cut_mains } else { :restore_mains },
   ]
-  for set in @board.generators {
+  for index, set in @board.generators {
     name = set.rating.name
-    commands.push(if set.engine is :stopped { :stop(name) } else { :start(name) })
-    commands.push(:trim(name, set.trim))
+    if set.engine is not :stopped {
+      commands.push(:start(name))
+    } else if not @controller.is_on or @controller.locked_out[index] {
+      commands.push(:stop(name))
+    }
+
+    if not @controller.is_on { commands.push(:trim(name, set.trim)) }
     if set.fuel == set.rating.tank() { commands.push(:refuel(name)) }
   }
 
+  if @controller.is_on { return commands }  // It would refuse the rest.
   for unit in Unit.all {
     name = unit.name_on(@board)
     source = @board.source_named(name)
@@ -282,6 +299,7 @@ test "asking for what's already so is ok, and changes nothing" (layout: Layout, 
       var asked = copy state
       asked.run(command)
       expect (command, asked.board, asked.syncing) == (command, state.board, state.syncing)
+      expect (asked.controller, asked.timetable) == (state.controller, state.timetable)
       expect asked.journal.page_after(0) == state.journal.page_after(0)
     }
   }
@@ -326,4 +344,173 @@ test "a breaker waits only while its source is available and `close` would be re
       expect board.close(source) fails _
     }
   }
+}
+
+// ## A model of the timetable and the controller
+
+// Someone who follows their rules by hand, with a diary and stopwatches. The site has nothing
+// booked and its controller is never on, so every change to it is a caller's command.
+type Operator {
+  manual: Simulation,
+  is_on_duty: Bool = false,
+  diary: List<(Int, Int)> = [],
+  broken: Set<Text> = Set(),
+  mains_ticks: Int = 0,
+  unneeded_ticks: Map<Text, Int> = Map(),
+}
+
+// Returns false if the command is refused.
+fn Operator.receive(edit self, command: Command) -> Bool {
+  match command {
+    :auto(is_on) => @is_on_duty = is_on
+    :advance(ticks) => for _ in 0..ticks { @pass_tick() }
+    :book(from, to) => {
+      is_clear = @diary.all(((begins, ends)) => to < begins or from > ends)
+      if from <= @manual.now or not is_clear { return false }
+      @diary.push((from, to))
+    }
+    :unbook(from) => {
+      place = @diary.find_where(entry => entry.0 == from) else return false
+      @diary.remove(place)
+    }
+    :trim(_, _) | :close(_) | :sync(_) | :open(_) if @is_on_duty => return false
+    else => @manual.run(command) catch _ { return false }
+  }
+
+  if command is :stop(name) and @is_on_duty { @broken.add(name) }
+  if command is :start(name) { @broken.swap_remove(name) }
+  @act()
+  true
+}
+
+fn Operator.pass_tick(edit self) {
+  // This takes the tick apart, since a booking acts ahead of the waiting breakers.
+  @manual.now += 1
+  @manual.board.tick()
+  @manual.journal.observe(@manual.board, @manual.now)
+  @mains_ticks += 1
+  for set in @manual.board.generators { @unneeded_ticks.increment(set.rating.name) }
+  @reset_stopwatches()
+
+  if @diary.any(entry => entry.0 == @manual.now) { @manual.run(:cut_mains) }
+  if @diary.any(entry => entry.1 == @manual.now) { @manual.run(:restore_mains) }
+  @diary.retain(entry => entry.1 > @manual.now)
+  @manual.run(:advance(0))
+  @act()
+}
+
+fn Operator.needs_sets(self) -> Bool {
+  @manual.board.mains is not :closed
+    or @diary.any(entry => @manual.now < entry.0 <= @manual.now + 1_200)
+}
+
+fn Operator.reset_stopwatches(edit self) {
+  if @manual.board.mains is :off { @mains_ticks = 0 }
+  for set in @manual.board.generators {
+    if not @is_on_duty or @needs_sets() or set.engine is :stopped {
+      @unneeded_ticks[set.rating.name] = 0
+    }
+  }
+}
+
+fn Operator.sets_that_are(self, states: [Str]) -> List<Text> {
+  @manual.board.generators.filter_map(set => if states.has(set.engine.state()) {
+    "{set.rating.name}"
+  } else {
+    none
+  })
+}
+
+fn Operator.act(edit self) {
+  @reset_stopwatches()
+  if not @is_on_duty { return }
+  is_short = @manual.board.loads.on_bus < @manual.board.loads.list.size
+  if @manual.board.mains is :open and (@mains_ticks >= 600 or is_short) {
+    @manual.run(:sync("mains"))
+  }
+
+  if @needs_sets() {
+    for name in @sets_that_are(["stopped"]) {
+      if not @broken.has(name) {
+        @manual.run(:start(name)) catch :no_fuel {}
+      }
+    }
+
+    for name in @sets_that_are(["starting", "running"]) {
+      @manual.run(:trim(name, 50_100))
+      @manual.run(:sync(name))
+    }
+
+    for name in @sets_that_are(["online"]) {
+      @manual.run(:trim(name, if @manual.syncing.has(:mains) { 50_050 } else { 50_000 }))
+    }
+  } else {
+    turning = @sets_that_are(["starting", "running", "online"])
+    for name in turning { @manual.run(:open(name)) }
+    for name in turning {
+      if (@unneeded_ticks.get(name) else 0) >= 600 { @manual.run(:stop(name)) }
+    }
+  }
+
+  @reset_stopwatches()
+}
+
+fn Operator.compare(edit self, edit state: Simulation, step: Step) {
+  command = step.command(state)
+  var is_accepted = true
+  state.run(command) catch _ { is_accepted = false }
+  was_received = @receive(command)
+  expect (command, is_accepted) == (command, was_received)
+
+  expect (state.board, state.syncing) == (@manual.board, @manual.syncing)
+  expect state.journal.page_after(0) == @manual.journal.page_after(0)
+  expect state.timetable.blackouts.map(booked => (booked.from, booked.to)) == @diary.sorted()
+  expect state.controller.locked_out
+    == state.board.generators.map(set => @broken.has(set.rating.name))
+}
+
+type Drill = List<(Step, Pause?)> where it.size <= 16
+
+test "the timetable and the controller do just what an operator would by hand" (
+  layout: Layout,
+  notice: Notice,
+  length: Pause,
+  drill: Drill,
+) {
+  set_time_limit(120s)
+  var state = Simulation(layout.plan()), operator = Operator { manual: Simulation(layout.plan()) }
+  operator.compare(edit state, :auto(true))
+  operator.compare(edit state, :book(notice, length))
+  if layout.begins_in_blackout { operator.compare(edit state, :cut) }
+  for (step, pause) in drill {
+    operator.compare(edit state, step)
+    if pause is some(ticks) { operator.compare(edit state, :advance(ticks)) }
+  }
+
+  operator.compare(edit state, :advance(1_200))
+}
+
+// ## What the controller is for
+
+test "from any state, the controller brings every set that can run onto the bus" (
+  layout: Layout,
+  steps: List<Step>,
+) {
+  var state = each_site(layout).after(steps + [:cut, :auto(true)])
+  while not state.timetable.blackouts.is_empty() { state.attempt(:unbook(1)) }
+  state.run(:advance(400))
+  for index, set in state.board.generators {
+    expect set.is_online() == (set.fuel > 0 and not state.controller.locked_out[index])
+  }
+}
+
+test "from any state, the controller goes back to the mains and stops the sets" (
+  layout: Layout,
+  steps: List<Step>,
+) {
+  var state = each_site(layout).after(steps + [:restore, :auto(true)])
+  while not state.timetable.blackouts.is_empty() { state.attempt(:unbook(1)) }
+  state.run(:advance(1_500))
+  expect state.board.mains is :closed
+  expect state.board.generators.all(set => set.engine is :stopped)
 }
