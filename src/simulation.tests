@@ -137,6 +137,16 @@ fn Simulation.everything(self) -> List<Text> {
   queries.flat_map(query => reports.answer(self, query))
 }
 
+// Reads every page, as a caller who follows them would.
+fn Simulation.events(self) -> List<journal.Event> {
+  var events = List<journal.Event>()
+  loop {
+    page = @journal.page_after(events.last()?.id else 0)
+    if page.is_empty() { return events }
+    events.append(page)
+  }
+}
+
 test "a refused command changes nothing" (layout: Layout, steps: List<Step>, last: Step) {
   var state = each_site(layout).after(steps)
   before = state.everything()
@@ -162,7 +172,7 @@ test "a caller who follows the events knows what feeds each load" (
   steps: List<Step>,
 ) {
   state = each_site(layout).after(steps)
-  events = state.journal.page_after(0).map(event => event.what)
+  events = state.events().map(event => event.what)
   for rank, load in state.board.loads.list {
     prefix = "load {load.name} supply="
     latest = events.last_where(what => what.starts_with(prefix)) else "{prefix}bus"
@@ -175,7 +185,7 @@ test "a caller who follows the events knows each source's state" (
   steps: List<Step>,
 ) {
   state = each_site(layout).after(steps)
-  events = state.journal.page_after(0).map(event => event.what)
+  events = state.events().map(event => event.what)
   mains = events.last_where(what => what.starts_with("mains ")) else "mains state=closed"
   expect mains == "mains state={state.board.mains.name}"
   for set in state.board.generators {
@@ -183,6 +193,25 @@ test "a caller who follows the events knows each source's state" (
     latest = events.last_where(what => what.starts_with(prefix)) else "{prefix}stopped"
     expect latest.trim_suffix(" reason=no_fuel") == prefix + set.engine.state()
   }
+}
+
+test "the events keep up with a mains that flickers under the controller" {
+  set = SetLayout { kw: 200, step_percent: 5, start_seconds: 1, tank_litres: 1 }
+  var state = four_sets_on_the_bus(Layout {
+    sets: [set; 4],
+    load_percents: [5; 6],
+    battery_kwh: 1,
+    inverter_kw: 200,
+    charger_kw: 200,
+    reserve_seconds: 0,
+    begins_in_blackout: true,
+  })
+
+  state.run(:auto(true))
+  for _ in 0..50 { state = state.after([:cut, :restore]) }
+  events = state.events()
+  expect events.size > 1_000
+  expect events.last_where(event => event.what.starts_with("mains "))?.what == "mains state=closed"
 }
 
 test "the battery drops its next load just when it said it would" (
@@ -300,7 +329,7 @@ test "asking for what's already so is ok, and changes nothing" (layout: Layout, 
       asked.run(command)
       expect (command, asked.board, asked.syncing) == (command, state.board, state.syncing)
       expect (asked.controller, asked.timetable) == (state.controller, state.timetable)
-      expect asked.journal.page_after(0) == state.journal.page_after(0)
+      expect asked.events() == state.events()
     }
   }
 }
@@ -463,7 +492,7 @@ fn Operator.compare(edit self, edit state: Simulation, step: Step) {
   expect (command, is_accepted) == (command, was_received)
 
   expect (state.board, state.syncing) == (@manual.board, @manual.syncing)
-  expect state.journal.page_after(0) == @manual.journal.page_after(0)
+  expect state.events() == @manual.events()
   expect state.timetable.blackouts.map(booked => (booked.from, booked.to)) == @diary.sorted()
   expect state.controller.locked_out
     == state.board.generators.map(set => @broken.has(set.rating.name))
