@@ -80,6 +80,25 @@ def run_blackout():
     assert operator.status("dropped")["names"] == ",".join(LOADS[31:])
 
 
+def run_timetable():
+    operator = Client()
+    operator.ask("auto on")
+
+    # Two callers race for each of the timetable's 100 places.
+    bookings = [f"book {600 + n // 2 * 400} {610 + n // 2 * 400}" for n in range(200)]
+    with ThreadPoolExecutor(20) as pool:
+        replies = list(pool.map(lambda line: Client().send(line), bookings))
+    assert all(sorted(replies[n:n + 2]) == ["err overlap\n", "ok\n"] for n in range(0, 200, 2))
+    assert operator.send("book 90000 90001") == "err too_many\n"
+
+    # In each of eight blackouts, every set has five events and the mains three. No load has any.
+    operator.ask("advance 3600")
+    events = operator.ask("events") + operator.ask("events 1000")
+    assert not any(" load " in event for event in events)
+    assert events[8 * (32 * 5 + 3) - 1].endswith(f"=3530 generator {GENERATORS[-1]} state=stopped\n")
+    assert len(operator.ask("timetable")) == 92
+
+
 def fill_with_callers():
     callers = []
     for _ in range(FEW_FILES):
@@ -115,6 +134,9 @@ with running_server():
     run_blackout()
     second = subprocess.run(COMMAND, capture_output=True, text=True, timeout=30)
     assert second.returncode == 1 and "already in use" in second.stderr, second
+
+with running_server():
+    run_timetable()
 
 # The listener works out how many callers fit from its limit on open files.
 with running_server(lambda: resource.setrlimit(resource.RLIMIT_NOFILE, (FEW_FILES, FEW_FILES))):
