@@ -67,29 +67,41 @@ pub fn Controller.state(self, board: Board, timetable: Timetable, now: Time) -> 
 }
 
 // Keeps its timers. It has to see every change to the board, even while it's off.
-pub fn Controller.observe(edit self, state: State, board: Board, now: Time) {
+pub fn Controller.observe(edit self, board: Board, timetable: Timetable, now: Time) {
   require @fits(board)
+  claim @fits(board) and @is_on == old @is_on and @locked_out == old @locked_out
 
   @mains_on_since = if board.mains is :off { none } else { @mains_on_since else now }
+  is_standby = @state(board, timetable, now) is :standby
   for index, edit since in @unneeded_since {
-    since = if state is :standby and board.generators[index].is_idling() {
-      since else now
-    } else {
-      none
-    }
+    since = if is_standby and board.generators[index].is_idling() { since else now } else { none }
+  }
+}
+
+// It never opens the mains, and gives up a set only while the mains carries the bus.
+pub spec fn Controller.may_take(self, action: Action, board: Board) -> Bool {
+  count = board.generators.size
+  @is_on and @fits(board) and match action {
+    :start(index) => index < count and board.generators[index].fuel > 0 and not @locked_out[index]
+    :stop(index) => index < count and board.mains is :closed
+    :trim(index, _) => index < count
+    :sync(source) => board.is_available(source)
+    :open(source) => source is not :mains and board.mains is :closed
   }
 }
 
 // Returns none if it has nothing left to do.
 pub fn Controller.next_action(
   self,
-  state: State,
   board: Board,
+  timetable: Timetable,
   syncing: [Source],
   now: Time,
 ) -> Action? {
   require @fits(board)
+  claim if result is some(action) { @may_take(action, board) }
 
+  state = @state(board, timetable, now)
   if state is :off { return none }
   if @wants_mains(board, now) and not syncing.has(:mains) { return :sync(:mains) }
   if state is :active {

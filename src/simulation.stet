@@ -30,10 +30,15 @@ pub type Simulation {
   claim every method {
     if old @waits_only_as_needed() { @waits_only_as_needed() }
   }
-  // It's remembered until it closes or its source is lost. Only `open` cancels it otherwise.
+  // It's remembered until it closes or its source is lost. Only `open` cancels it otherwise, and
+  // the controller gives that only to a set. Only a booking brings a lost mains back unasked.
   claim every method except [run] {
     every source: Source {
-      if (old self).remembers(source) { @remembers(source) }
+      if (old self).remembers(source) {
+        @remembers(source)
+          or @controls(source)
+          or ((old self).is_booked(source) and old @board.mains is :off)
+      }
     }
   }
   // **Fuel.** Only the `refuel` command fills a tank.
@@ -45,6 +50,14 @@ spec fn Simulation.waits_only_as_needed(self) -> Bool {
 
 spec fn Simulation.remembers(self, source: Source) -> Bool {
   @syncing.has(source) or @board.is_closed(source) or not @board.is_available(source)
+}
+
+spec fn Simulation.controls(self, source: Source) -> Bool {
+  source is not :mains and @controller.is_on
+}
+
+spec fn Simulation.is_booked(self, source: Source) -> Bool {
+  source is :mains and not @timetable.blackouts.is_empty()
 }
 
 spec fn gains_no_fuel(before: Board, after: Board) -> Bool {
@@ -80,8 +93,14 @@ pub fn Simulation.run(edit self, command: Command) {
   }
 
   claim if command is not :refuel(_) { gains_no_fuel(old @board, @board) }
+
+  // A booking can cut the mains and restore it within one `advance`.
   claim if command is not :open(_) {
-    every source in old @syncing { @remembers(source) }
+    every source in old @syncing {
+      @remembers(source)
+        or @controls(source)
+        or ((old self).is_booked(source) and command is :advance(_))
+    }
   }
 
   if @controller.is_on and command is :trim(_, _) | :close(_) | :sync(_) | :open(_) {
@@ -111,7 +130,10 @@ pub fn Simulation.run(edit self, command: Command) {
     }
     :open(name) => open_and_cancel(@board.source_named(name), edit @board, edit @syncing)
     :advance(ticks) => for _ in 0..ticks {
-      invariant every source in old @syncing { @remembers(source) }
+      invariant @timetable.blackouts.size <= old @timetable.blackouts.size
+      invariant every source in old @syncing {
+        @remembers(source) or @controls(source) or (old self).is_booked(source)
+      }
 
       @tick()
     }
@@ -136,6 +158,9 @@ pub fn keep_time() {
 }
 
 fn Simulation.tick(edit self) {
+  claim @controller.is_on == old @controller.is_on
+  claim @timetable.blackouts.size <= old @timetable.blackouts.size
+
   @now += 1
   @board.tick()
   if @timetable.tick(@now) is some(change) {
@@ -157,14 +182,24 @@ pub fn Simulation.controller_state(self) -> controller.State {
 // Lets the controller act until it has nothing left to do. One action can call for the next, as
 // when the mains closes and the sets are no longer needed.
 fn Simulation.run_controller(edit self) {
+  claim only_works_the_board(old self, self)
+  claim if not @controller.is_on { identical(@board, old @board) and @syncing == old @syncing }
+
   loop {
-    state = @controller_state()
-    @controller.observe(state, @board, @now)
-    @carry_out(@controller.next_action(state, @board, @syncing, @now) else return)
+    invariant only_works_the_board(old self, self)
+    invariant if not @controller.is_on {
+      identical(@board, old @board) and @syncing == old @syncing
+    }
+
+    @controller.observe(@board, @timetable, @now)
+    @carry_out(@controller.next_action(@board, @timetable, @syncing, @now) else return)
   }
 }
 
 fn Simulation.carry_out(edit self, action: Action) {
+  proved require @controller.may_take(action, @board)
+  claim only_works_the_board(old self, self)
+
   match action {
     :start(index) => @board.start(index) catch _ { panic("it only starts a set that has fuel") }
     :stop(index) => @board.stop(index)
@@ -176,6 +211,17 @@ fn Simulation.carry_out(edit self, action: Action) {
   @follow_up()
 }
 
+// The controller leaves the clock, the stores, the utility feed and what callers have set alone.
+spec fn only_works_the_board(before: Simulation, after: Simulation) -> Bool {
+  after.now == before.now
+    and after.board.battery.energy == before.board.battery.energy
+    and (after.board.mains is :off) == (before.board.mains is :off)
+    and (if before.remembers(:mains) { after.remembers(:mains) })
+    and after.timetable == before.timetable
+    and after.controller.is_on == before.controller.is_on
+    and after.controller.locked_out == before.controller.locked_out
+}
+
 fn open_and_cancel(source: Source, edit board: Board, edit syncing: List<Source>) {
   board.open(source)
   syncing.retain(waiting => waiting != source)
@@ -183,7 +229,7 @@ fn open_and_cancel(source: Source, edit board: Board, edit syncing: List<Source>
 
 // Records a change to the board, and closes the waiting breakers that it has brought into step.
 fn Simulation.follow_up(edit self) {
-  claim @waits_only_as_needed()
+  claim @waits_only_as_needed() and only_closes(old @board, @board)
   claim @board.battery.energy == old @board.battery.energy
 
   @journal.observe(@board, @now)

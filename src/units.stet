@@ -6,7 +6,7 @@ pub const ticks_per_second = 10
 pub const ticks_per_hour = 3_600 * ticks_per_second
 
 // A reading of the clock, in ticks since the server started.
-pub type Time = Int where it >= 0
+pub type Time = Size
 
 pub const max_watts = 100_000_000
 
