@@ -340,6 +340,7 @@ pub fn Board.close(edit self, source: Source) {
   claim switches_only(old self, self, source)
   claim if succeeds { @is_closed(source) } else { identical(self, old self) }
   claim if old @is_closed(source) { succeeds and identical(self, old self) }
+  claim @loads.on_bus >= old @loads.on_bus by { loads_stay_while_sources_do(old self, self) }
 
   incoming = @wave_of(source) else fail Refusal.not_live
   if @is_closed(source) { return }

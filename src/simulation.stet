@@ -43,6 +43,11 @@ pub type Simulation {
   }
   // **Fuel.** Only the `refuel` command fills a tank.
   claim every method except [run] { gains_no_fuel(old @board, @board) }
+  // **Lockouts.** A set that's locked out never turns, and only a caller's command changes that.
+  claim every i, set in @board.generators {
+    if @controller.locked_out[i] { set.engine is :stopped }
+  }
+  claim every method except [run] { @controller.locked_out == old @controller.locked_out }
 
 spec fn Simulation.waits_only_as_needed(self) -> Bool {
   every source in @syncing { @board.is_available(source) and not @board.can_close(source) }
@@ -58,6 +63,10 @@ spec fn Simulation.controls(self, source: Source) -> Bool {
 
 spec fn Simulation.is_booked(self, source: Source) -> Bool {
   source is :mains and not @timetable.blackouts.is_empty()
+}
+
+spec fn Simulation.index_of(self, name: Str) -> Int? {
+  @board.generators.find_where(set => set.rating.name == name)
 }
 
 spec fn gains_no_fuel(before: Board, after: Board) -> Bool {
@@ -100,6 +109,17 @@ pub fn Simulation.run(edit self, command: Command) {
       @remembers(source)
         or @controls(source)
         or ((old self).is_booked(source) and command is :advance(_))
+    }
+  }
+
+  // Only `stop` with the controller on locks a set out, and only its own `start` unlocks it.
+  claim if succeeds {
+    every i, is_locked in @controller.locked_out {
+      is_locked == match command {
+        :start(name) if (old self).index_of(name) == i => false
+        :stop(name) if (old self).index_of(name) == i and @controller.is_on => true
+        else => (old @controller.locked_out)[i]
+      }
     }
   }
 
@@ -182,10 +202,12 @@ pub fn Simulation.controller_state(self) -> controller.State {
 // Lets the controller act until it has nothing left to do. One action can call for the next, as
 // when the mains closes and the sets are no longer needed.
 fn Simulation.run_controller(edit self) {
+  claim @board.loads.on_bus >= old @board.loads.on_bus
   claim only_works_the_board(old self, self)
   claim if not @controller.is_on { identical(@board, old @board) and @syncing == old @syncing }
 
   loop {
+    invariant @board.loads.on_bus >= old @board.loads.on_bus
     invariant only_works_the_board(old self, self)
     invariant if not @controller.is_on {
       identical(@board, old @board) and @syncing == old @syncing
@@ -199,6 +221,9 @@ fn Simulation.run_controller(edit self) {
 fn Simulation.carry_out(edit self, action: Action) {
   proved require @controller.may_take(action, @board)
   claim only_works_the_board(old self, self)
+
+  // **No harm.** Nothing that the controller does takes a load off the bus.
+  claim @board.loads.on_bus >= old @board.loads.on_bus
 
   match action {
     :start(index) => @board.start(index) catch _ { panic("it only starts a set that has fuel") }
@@ -246,7 +271,7 @@ fn Simulation.follow_up(edit self) {
 }
 
 spec fn only_closes(before: Board, after: Board) -> Bool {
-  every source: Source {
+  after.loads.on_bus >= before.loads.on_bus and every source: Source {
     after.is_available(source) == before.is_available(source)
       and (if before.is_closed(source) { after.is_closed(source) })
   }
