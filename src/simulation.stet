@@ -43,6 +43,8 @@ pub type Simulation {
   }
   // **Fuel.** Only the `refuel` command fills a tank.
   claim every method except [run] { gains_no_fuel(old @board, @board) }
+  // **Timetable.** No blackout's end is ever missed.
+  claim @timetable.is_current(@now)
   // **Lockouts.** A set that's locked out never turns, and only a caller's command changes that.
   claim every i, set in @board.generators {
     if @controller.locked_out[i] { set.engine is :stopped }
@@ -180,6 +182,13 @@ pub fn keep_time() {
 fn Simulation.tick(edit self) {
   claim @controller.is_on == old @controller.is_on
   claim @timetable.blackouts.size <= old @timetable.blackouts.size
+
+  // A booking acts at its two ends, and nothing else in a tick cuts or restores the mains.
+  claim @now == old @now + 1
+  claim (@board.mains is :off) == match (old @timetable).change_at(@now) {
+    some(change) => change is :begins
+    none => old @board.mains is :off
+  }
 
   @now += 1
   @board.tick()
