@@ -90,6 +90,37 @@ pub spec fn Controller.may_take(self, action: Action, board: Board) -> Bool {
   }
 }
 
+// How it leaves the board. This repeats the numbers on purpose, and says nothing of the timers.
+pub spec fn Controller.is_settled(
+  self,
+  board: Board,
+  timetable: Timetable,
+  syncing: [Source],
+  now: Int,
+) -> Bool {
+  if not @is_on { return true }
+  is_short = board.loads.on_bus < board.loads.list.size
+  if board.mains is :open and is_short and not syncing.has(:mains) { return false }
+
+  are_needed = board.mains is not :closed
+    or timetable.blackouts.any(blackout => now < blackout.from <= now + 1_200)
+  if are_needed { @uses_every_set(board, syncing) } else { uses_no_set(board, syncing) }
+}
+
+spec fn Controller.uses_every_set(self, board: Board, syncing: [Source]) -> Bool {
+  @fits(board) and every i, set in board.generators {
+    match set.engine {
+      :stopped => set.fuel == 0 or @locked_out[i]
+      :starting(_) | :running(_) => set.trim == 50_100 and syncing.has(:generator(i))
+      :online => set.trim == (if syncing.has(:mains) { 50_050 } else { 50_000 })
+    }
+  }
+}
+
+spec fn uses_no_set(board: Board, syncing: [Source]) -> Bool {
+  every i, set in board.generators { set.engine is not :online and not syncing.has(:generator(i)) }
+}
+
 // Returns none if it has nothing left to do.
 pub fn Controller.next_action(
   self,
@@ -100,6 +131,7 @@ pub fn Controller.next_action(
 ) -> Action? {
   require @fits(board)
   claim if result is some(action) { @may_take(action, board) }
+  claim if result is none { @is_settled(board, timetable, syncing, now) }
 
   state = @state(board, timetable, now)
   if state is :off { return none }
@@ -113,6 +145,7 @@ pub fn Controller.next_action(
 
 fn Controller.next_while_needed(self, board: Board, syncing: [Source]) -> Action? {
   require @fits(board)
+  claim (result is none) == @uses_every_set(board, syncing)
 
   for index, set in board.generators {
     if set.engine is :stopped and set.fuel > 0 and not @locked_out[index] { return :start(index) }
@@ -134,6 +167,7 @@ fn Controller.next_while_needed(self, board: Board, syncing: [Source]) -> Action
 
 fn Controller.next_on_standby(self, board: Board, syncing: [Source], now: Time) -> Action? {
   require @fits(board)
+  claim if result is none { uses_no_set(board, syncing) }
 
   for index, set in board.generators {
     if set.is_online() or syncing.has(:generator(index)) { return :open(:generator(index)) }

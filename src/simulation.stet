@@ -71,6 +71,10 @@ spec fn Simulation.index_of(self, name: Str) -> Int? {
   @board.generators.find_where(set => set.rating.name == name)
 }
 
+spec fn Simulation.is_settled(self) -> Bool {
+  @controller.is_settled(@board, @timetable, @syncing, @now)
+}
+
 spec fn gains_no_fuel(before: Board, after: Board) -> Bool {
   after.generators.size == before.generators.size
     and every i, set in after.generators { set.fuel <= before.generators[i].fuel }
@@ -97,6 +101,9 @@ pub fn share(plan: Site) -> SharedState<Simulation> {
 pub fn Simulation.run(edit self, command: Command) {
   // **Refusals.** A refused command changes nothing.
   claim if fails { identical(self, old self) }
+
+  // **The controller** has always finished acting by the time that a caller can look.
+  claim if succeeds { @is_settled() }
 
   // The board lets `tick` and `refuel` off these rules, so no other command may call them.
   claim if command is not :advance(_) {
@@ -180,7 +187,7 @@ pub fn keep_time() {
 }
 
 fn Simulation.tick(edit self) {
-  claim @controller.is_on == old @controller.is_on
+  claim @is_settled() and @controller.is_on == old @controller.is_on
   claim @timetable.blackouts.size <= old @timetable.blackouts.size
 
   // A booking acts at its two ends, and nothing else in a tick cuts or restores the mains.
@@ -211,6 +218,7 @@ pub fn Simulation.controller_state(self) -> controller.State {
 // Lets the controller act until it has nothing left to do. One action can call for the next, as
 // when the mains closes and the sets are no longer needed.
 fn Simulation.run_controller(edit self) {
+  claim @is_settled()
   claim @board.loads.on_bus >= old @board.loads.on_bus
   claim only_works_the_board(old self, self)
   claim if not @controller.is_on { identical(@board, old @board) and @syncing == old @syncing }
