@@ -1,6 +1,7 @@
 // The automatic controller. It only decides, and the simulation carries out each of its actions in
 // the same way as a caller's.
 import ./board { Board, Source }
+import ./progress { is_due }
 import ./timetable { Timetable }
 import ./units { Millihertz, Time }
 
@@ -70,12 +71,18 @@ pub fn Controller.state(self, board: Board, timetable: Timetable, now: Time) -> 
 pub fn Controller.observe(edit self, board: Board, timetable: Timetable, now: Time) {
   require @fits(board)
   claim @fits(board) and @is_on == old @is_on and @locked_out == old @locked_out
+  claim @has_seen(board)
 
   @mains_on_since = if board.mains is :off { none } else { @mains_on_since else now }
   is_standby = @state(board, timetable, now) is :standby
   for index, edit since in @unneeded_since {
     since = if is_standby and board.generators[index].is_idling() { since else now } else { none }
   }
+}
+
+pub spec fn Controller.has_seen(self, board: Board) -> Bool {
+  @fits(board)
+    and every i, since in @unneeded_since { since is none or board.generators[i].is_idling() }
 }
 
 // It never opens the mains, and gives up a set only while the mains carries the bus.
@@ -131,6 +138,10 @@ pub fn Controller.next_action(
 ) -> Action? {
   require @fits(board)
   claim if result is some(action) { @may_take(action, board) }
+  claim if result is some(action) and @has_seen(board) {
+    is_due(action, @state(board, timetable, now), board, syncing)
+  }
+
   claim if result is none { @is_settled(board, timetable, syncing, now) }
 
   state = @state(board, timetable, now)
@@ -146,6 +157,7 @@ pub fn Controller.next_action(
 fn Controller.next_while_needed(self, board: Board, syncing: [Source]) -> Action? {
   require @fits(board)
   claim (result is none) == @uses_every_set(board, syncing)
+  claim if result is some(action) { is_due(action, :active, board, syncing) }
 
   for index, set in board.generators {
     if set.engine is :stopped and set.fuel > 0 and not @locked_out[index] { return :start(index) }
@@ -168,6 +180,7 @@ fn Controller.next_while_needed(self, board: Board, syncing: [Source]) -> Action
 fn Controller.next_on_standby(self, board: Board, syncing: [Source], now: Time) -> Action? {
   require @fits(board)
   claim if result is none { uses_no_set(board, syncing) }
+  claim if result is some(action) and @has_seen(board) { is_due(action, :standby, board, syncing) }
 
   for index, set in board.generators {
     if set.is_online() or syncing.has(:generator(index)) { return :open(:generator(index)) }

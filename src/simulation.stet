@@ -5,6 +5,7 @@ import tasks
 import ./board { Board, Source }
 import ./controller { Action, Controller }
 import ./journal { Journal }
+import ./progress { steps_for_mains, steps_for_set, steps_for_sets }
 import ./protocol { Command }
 import ./refusal { Refusal }
 import ./site { Site }
@@ -218,12 +219,16 @@ pub fn Simulation.controller_state(self) -> controller.State {
 // Lets the controller act until it has nothing left to do. One action can call for the next, as
 // when the mains closes and the sets are no longer needed.
 fn Simulation.run_controller(edit self) {
+  proved require @waits_only_as_needed()
+  claim terminates
   claim @is_settled()
   claim @board.loads.on_bus >= old @board.loads.on_bus
   claim only_works_the_board(old self, self)
   claim if not @controller.is_on { identical(@board, old @board) and @syncing == old @syncing }
 
   loop {
+    decreases (steps_for_mains(self), steps_for_sets(self))
+    invariant @waits_only_as_needed()
     invariant @board.loads.on_bus >= old @board.loads.on_bus
     invariant only_works_the_board(old self, self)
     invariant if not @controller.is_on {
@@ -242,6 +247,12 @@ fn Simulation.carry_out(edit self, action: Action) {
   // **No harm.** Nothing that the controller does takes a load off the bus.
   claim @board.loads.on_bus >= old @board.loads.on_bus
 
+  claim if (old self).is_due(action) {
+    steps_for_mains(self) < steps_for_mains(old self)
+      or (steps_for_mains(self) == steps_for_mains(old self)
+        and steps_for_sets(self) < steps_for_sets(old self))
+  }
+
   match action {
     :start(index) => @board.start(index) catch _ { panic("it only starts a set that has fuel") }
     :stop(index) => @board.stop(index)
@@ -251,6 +262,22 @@ fn Simulation.carry_out(edit self, action: Action) {
   }
 
   @follow_up()
+
+  spec moves_a_set =
+    (old self).is_due(action) and steps_for_mains(self) >= steps_for_mains(old self)
+  prove if moves_a_set { @controller_state() == old @controller_state() }
+  prove if moves_a_set { @syncing.has(:mains) == (old @syncing).has(:mains) }
+  prove if moves_a_set {
+    every i in 0..@board.generators.size { steps_for_set(self, i) <= steps_for_set(old self, i) }
+  }
+
+  prove if moves_a_set {
+    progress.source_of(action) is :generator(i)
+      and i < @board.generators.size
+      and steps_for_set(self, i) < steps_for_set(old self, i)
+  }
+
+  proof progress.fewer_steps_in_all(old self, self, @board.generators.size)
 }
 
 // The controller leaves the clock, the stores, the utility feed and what callers have set alone.
@@ -264,6 +291,10 @@ spec fn only_works_the_board(before: Simulation, after: Simulation) -> Bool {
     and after.controller.locked_out == before.controller.locked_out
 }
 
+spec fn Simulation.is_due(self, action: Action) -> Bool {
+  @waits_only_as_needed() and progress.is_due(action, @controller_state(), @board, @syncing)
+}
+
 fn open_and_cancel(source: Source, edit board: Board, edit syncing: List<Source>) {
   board.open(source)
   syncing.retain(waiting => waiting != source)
@@ -273,12 +304,20 @@ fn open_and_cancel(source: Source, edit board: Board, edit syncing: List<Source>
 fn Simulation.follow_up(edit self) {
   claim @waits_only_as_needed() and only_closes(old @board, @board)
   claim @board.battery.energy == old @board.battery.energy
+  claim closes_only_waiting(old @board, @board, old @syncing)
+  claim every source: Source {
+    @syncing.has(source)
+      == ((old @syncing).has(source)
+        and @board.is_available(source)
+        and not @board.is_closed(source))
+  }
 
   @journal.observe(@board, @now)
 
   // The mains pulls the bus along as it joins, which can suit a breaker that was already tried.
   while close_first_ready(edit @board, @syncing) {
-    invariant only_closes(old @board, @board)
+    decreases count_open(@board, @syncing)
+    invariant only_closes(old @board, @board) and closes_only_waiting(old @board, @board, @syncing)
 
     @journal.observe(@board, @now)
   }
@@ -294,10 +333,26 @@ spec fn only_closes(before: Board, after: Board) -> Bool {
   }
 }
 
+spec fn closes_only_waiting(before: Board, after: Board, waiting: [Source]) -> Bool {
+  (after.mains == before.mains or waiting.has(:mains))
+    and after.generators.size == before.generators.size
+    and every i, set in after.generators {
+      was = before.generators[i]
+      set.trim == was.trim
+        and (set.engine == was.engine
+          or (waiting.has(:generator(i)) and was.is_idling() and set.is_online()))
+    }
+}
+
+spec fn count_open(board: Board, sources: [Source]) -> Int {
+  sources.count(source => not board.is_closed(source))
+}
+
 // Returns false if none of them is both open and able to close.
 fn close_first_ready(edit board: Board, waiting: [Source]) -> Bool {
+  claim if result { count_open(board, waiting) < count_open(old board, waiting) }
   claim result or every source in waiting { board.is_closed(source) or not board.can_close(source) }
-  claim only_closes(old board, board)
+  claim only_closes(old board, board) and closes_only_waiting(old board, board, waiting)
 
   for source in waiting {
     if board.is_closed(source) { continue }
