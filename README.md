@@ -3,15 +3,16 @@
 A TCP server that simulates a data center's standby power: the utility feed, several generators, and
 the batteries that bridge the gap. Callers cut the mains, start engines, trim their speeds and close
 breakers. The switchboard tracks phase angles, shares the load, sheds it by priority, and reports
-battery time, fuel and dropped loads.
+battery time, fuel and dropped loads. Blackouts can be booked in a timetable, and a controller can run
+the board by itself.
 
     stet build
     tmp/main --listen 127.0.0.1:7500 --site site.json --manual-clock
 
 Time moves in ticks of 0.1 s. It follows the real clock, or with `--manual-clock` it moves only by
 `advance`, so that a drill repeats exactly. All callers share one site. There's no sign-in, so listen
-only where every caller is trusted. Nothing is saved: each start is on the mains, with full tanks and
-a full battery.
+only where every caller is trusted. Nothing is saved: each start is on the mains, with full tanks, a
+full battery, nothing booked and the controller off.
 
 ## A blackout
 
@@ -49,6 +50,55 @@ Connect with any client that sends lines, such as netcat. Here `>` marks what yo
 To go back, send `mains on`, trim both sets to 50.05, send `sync mains`, and stop them once it has
 closed.
 
+## A booked blackout
+
+On a fresh server, the controller brings the sets on ahead of the blackout, so no load notices it.
+
+    > auto on
+    ok
+    > book 600 1800
+    ok
+    > timetable
+    ok 1
+    blackout from=600 to=1800
+    > advance 480
+    ok
+    > auto
+    ok 1
+    auto state=active
+    > advance 1440
+    ok
+    > events
+    ok 18
+    event 1 seconds=480 generator g1 state=starting
+    event 2 seconds=480 generator g2 state=starting
+    event 3 seconds=480 generator g3 state=starting
+    event 4 seconds=490 generator g1 state=running
+    event 5 seconds=492 generator g2 state=running
+    event 6 seconds=494.8 generator g1 state=online
+    event 7 seconds=495 generator g3 state=running
+    event 8 seconds=496.8 generator g2 state=online
+    event 9 seconds=499.8 generator g3 state=online
+    event 10 seconds=600 mains state=off
+    event 11 seconds=1800 mains state=open
+    event 12 seconds=1860 mains state=closed
+    event 13 seconds=1860 generator g1 state=running
+    event 14 seconds=1860 generator g2 state=running
+    event 15 seconds=1860 generator g3 state=running
+    event 16 seconds=1920 generator g1 state=stopped
+    event 17 seconds=1920 generator g2 state=stopped
+    event 18 seconds=1920 generator g3 state=stopped
+
+The controller acts after each command and tick, and does only what a caller could.
+
+- It syncs the mains once that has been on for 60 unbroken seconds, or sooner if a load is off the bus.
+- The sets are *needed* while the mains breaker isn't closed, or a booked blackout will begin within
+  120 seconds. It then starts each that has fuel, trims it to 50.1 Hz and syncs it. It trims those on
+  the bus to 50, or to 50.05 while the mains waits to close.
+- While they aren't needed, it opens their breakers, and stops each engine after 60 unbroken seconds.
+- While it's on, `stop` is a breakdown, and locks that set out until a caller's `start` succeeds.
+  `trim`, `close`, `sync` and `open` get `err automatic`.
+
 ## The protocol
 
 A request is one line. The reply is `ok`, `err REASON`, or for a report `ok N` and then N lines. A
@@ -56,7 +106,7 @@ SOURCE is `mains` or a generator's name.
 
 | Request | What it does |
 |-|-|
-| `mains off`, `mains on` | Begins or ends a blackout. A blackout trips the mains breaker, which stays open until you close it |
+| `mains off`, `mains on` | Begins or ends a blackout. A blackout trips the mains breaker, which stays open until you or the controller close it |
 | `start GENERATOR`, `stop GENERATOR` | Starts or stops an engine. Stopping opens its breaker, so it also stands for a breakdown |
 | `trim GENERATOR HERTZ` | Sets the speed that its governor aims for, from 48 to 52, to three places |
 | `refuel GENERATOR` | Fills its tank |
@@ -64,14 +114,20 @@ SOURCE is `mains` or a generator's name.
 | `sync SOURCE` | Closes its breaker as soon as `close` would. The engine may still be starting |
 | `open SOURCE` | Opens its breaker, and cancels its `sync` |
 | `advance SECONDS` | Skips ahead, by up to 3600 |
+| `book FROM TO` | Books a blackout, which acts as `mains off` at FROM and `mains on` at TO. They're the clock's seconds, to one place, up to 1,000,000,000. Up to 100 can be booked, and none may overlap or touch |
+| `unbook FROM` | Removes a booking, even one under way, and leaves the mains as it is |
+| `auto on`, `auto off` | Switches the controller. Switching it off leaves everything as it is |
 | `status` | Reports the clock, the bus, each source, the battery and the dropped loads |
 | `loads` | Reports whether each load is on the `bus`, on the `battery` or `shed` |
 | `events [AFTER]` | Reports up to 1,000 changes after that event number, from the latest 10,000 |
+| `timetable` | Reports the bookings that haven't ended, earliest first |
+| `auto` | Reports the controller as `off`, `active` if the sets are needed, or `standby`, and any lockouts, as in `auto state=active locked=g1,g3` |
 | `help` | Lists the requests |
 
 The reasons are `speed_mismatch`, `phase_mismatch`, `not_live`, `no_fuel`, `no_such_source`,
-`no_such_generator`, `bad_number` and `usage`. The connection is closed after `unknown_command`,
-`too_long` (over 256 bytes) and `full` (too many callers), and after an hour of silence.
+`no_such_generator`, `no_such_booking`, `overlap`, `too_many`, `automatic`, `bad_number` and `usage`.
+The connection is closed after `unknown_command`, `too_long` (over 256 bytes) and `full` (too many
+callers), and after an hour of silence.
 
 | In `status` | Means |
 |-|-|
@@ -94,12 +150,14 @@ Start from [site.json](site.json). It may have 32 generators and 1,000 loads.
 
 ## What's proved
 
-These hold for every site and every sequence of commands. Most of the claims are below the types in
-src/board.stet and src/simulation.stet, where they also cover any operation that's added later.
+These hold for every site and every sequence of commands, and for all that the timetable and the
+controller do. Most of the claims are below the types in src/board.stet and src/simulation.stet, where
+they also cover any operation that's added later.
 
 - **Breakers.** One never joins two live sources that are out of step, and `close` always works on a
   source that's in step. A waiting `sync` waits until `close` would work and no longer, unless its
-  source is lost or an `open` cancels it. Which of several goes first is only tested.
+  source is lost or an `open` cancels it. Which of several goes first is only tested, and so is that
+  the controller cancels a set's only while the sets aren't needed.
 - **Speeds and phases.** They change only as time passes, or as sources that are in step join. A set
   that leaves the bus keeps the bus's. In each tick a phase moves by its speed, and a speed follows its
   trim at 0.5 Hz a second. Off the mains, the bus follows its sets' trims, weighted by their ratings.
@@ -122,6 +180,14 @@ src/board.stet and src/simulation.stet, where they also cover any operation that
   trivial one, and never takes back a load that was shed.
 - **Fuel.** A tank gains only by `refuel`, and loses only as time passes, at the site file's rate for
   its load. No engine turns on an empty tank.
+- **The timetable.** Its bookings are in order, at most 100, and never overlap or touch. Time cuts the
+  mains just at a booking's FROM, and restores it just at a TO.
+- **The controller.** Nothing that it does takes a load off the bus, and it always finishes acting.
+  After each command and tick with it on, an open mains is waiting to close if a load is off the bus.
+  If the sets are needed, each that has fuel and isn't locked out is on the bus or waiting to join, at
+  the right trim. If not, none is.
+- **Lockouts.** A set that's locked out is always stopped. Only a caller's `stop` with the controller
+  on locks one out, and only a caller's successful `start` unlocks it.
 - A refused command changes nothing, and the board's code never panics.
 
 The proofs begin at a site and a command that have been read, and end at the simulation's state. The
@@ -130,9 +196,12 @@ rest is only tested:
 - Reading the site file and the requests, and the wording and figures of replies.
 - That each request does what it asks and no more, such as that `sync` begins a wait, that `open`
   cancels only its own, and that `advance` goes as far as it says. Finding a source by name is proved.
+- The controller's two waits of 60 seconds, the order of its actions, that it does no more than its
+  rules say, and which requests are refused as `automatic`.
 - The forecasts, the events, the real clock, and callers who act at the same time.
 - That asking for what's already so changes nothing. That's proved of the board's breakers, engines
   and mains, but not of a whole command.
 
 Generated sequences of commands run on a site with two sets, and on generated sites with four unlike
-ones. The site file's ranges are checked when the server starts, and a bad file exits with 2.
+ones. On the latter, the timetable and the controller are also compared with a model of an operator who
+works by hand. The site file's ranges are checked when the server starts, and a bad file exits with 2.
