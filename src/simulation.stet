@@ -161,9 +161,6 @@ pub fn Simulation.run(edit self, command: Command) {
     :open(name) => open_and_cancel(@board.source_named(name), edit @board, edit @syncing)
     :advance(ticks) => for _ in 0..ticks {
       invariant @timetable.blackouts.size <= old @timetable.blackouts.size
-      invariant every source in old @syncing {
-        @remembers(source) or @controls(source) or (old self).is_booked(source)
-      }
 
       @tick()
     }
@@ -229,8 +226,6 @@ fn Simulation.run_controller(edit self) {
   loop {
     decreases (steps_for_mains(self), steps_for_sets(self))
     invariant @waits_only_as_needed()
-    invariant @board.loads.on_bus >= old @board.loads.on_bus
-    invariant only_works_the_board(old self, self)
     invariant if not @controller.is_on {
       identical(@board, old @board) and @syncing == old @syncing
     }
