@@ -1,11 +1,7 @@
 # Notes
 
 ## Open questions
-- **How long has the mains been on when the server starts?** We count from 0 on the clock. So if the
-  controller takes over in the first minute, with the mains breaker open and the sets carrying every
-  load, it waits until 60 to sync the mains. The mains could count as steady from the start instead.
-- **Is `trim g1 99` well-formed?** We say no, so it's `bad_number` with the controller on or off. It
-  could be `automatic` instead.
+None.
 
 ## Rules that must always hold
 1. A breaker never joins two live sources that are out of step.
@@ -22,6 +18,7 @@
 10. Nothing that the controller does ever takes a load off the bus.
 11. The controller never starts a set that's locked out.
 12. Every rule that holds for a caller holds for the controller and the timetable too.
+13. A load's figure changes only by a `demand` that names it.
 
 ## Other rules
 - Voltage isn't simulated, so being in step is a matter of speed and phase alone.
@@ -54,6 +51,16 @@
 - Requests are in lower case, and a blank line is an unknown command. A last line with no line ending
   isn't carried out.
 
+### Demand
+- A new figure takes effect at once, and the loads are placed again by the rules above. If the sets
+  can't accept a rise, the charger gives way first, and then loads leave the bus from the bottom of the
+  order. That can reach the raised load itself, which then has to come back as one block.
+- A rise can shed loads from the battery too, since its inverter and its reserve go by the new figure.
+  A fall can bring a shed load back on the bus, but never on the battery.
+- `demand` is `bad_number` unless KW is plain digits, from 1 to 100,000, and then `no_such_load`. It's
+  never `automatic`.
+- Its event comes ahead of any that follow from it. The figure that a load already has adds none.
+
 ### The timetable
 - A booking acts as `mains off` at FROM and as `mains on` at TO, with the controller on or off, and
   does nothing in between. It acts once its tick's fuel and battery are spent, and before any waiting
@@ -68,7 +75,8 @@
 - It acts after each command and tick, once the waiting breakers have been tried. Its syncs join the
   same line as a caller's, so a set that's already waiting can take a dead bus ahead of the mains.
 - First it syncs an open mains that has been on for 60 unbroken seconds, or sooner if a load is off the
-  bus. Those seconds count while the controller is off too.
+  bus. Those seconds count while the controller is off too, and at the start the mains counts as on
+  since 0.
 - The sets are needed while the mains breaker isn't closed, or a booking will begin within 120 seconds,
   inclusive. One that's under way doesn't count, so a caller's `mains on` can end a blackout early.
 - While they're needed, it starts every stopped set that has fuel and isn't locked out. Then it trims
@@ -79,3 +87,4 @@
   count, but a repeated `auto on` or `start` doesn't.
 - While it's on, a caller's `stop` locks that set out, until a caller's `start` succeeds. A dry tank or
   the controller's own stop locks nothing out.
+- A number is checked before `automatic` is given, so `trim g1 99` is `bad_number` with it on or off.
