@@ -113,21 +113,22 @@ SOURCE is `mains` or a generator's name.
 | `close SOURCE` | Closes its breaker now, if the bus is dead or within 0.1 Hz and 10 degrees of it |
 | `sync SOURCE` | Closes its breaker as soon as `close` would. The engine may still be starting |
 | `open SOURCE` | Opens its breaker, and cancels its `sync` |
+| `demand LOAD KW` | Sets what a load draws whenever it has power, as a whole number from 1 to 100,000. It lasts until the next `demand` for that load, or a restart |
 | `advance SECONDS` | Skips ahead, by up to 3600 |
 | `book FROM TO` | Books a blackout, which acts as `mains off` at FROM and `mains on` at TO. They're the clock's seconds, to one place, up to 1,000,000,000. Up to 100 can be booked, and none may overlap or touch |
 | `unbook FROM` | Removes a booking, even one under way, and leaves the mains as it is |
 | `auto on`, `auto off` | Switches the controller. Switching it off leaves everything as it is |
 | `status` | Reports the clock, the bus, each source, the battery and the dropped loads |
-| `loads` | Reports whether each load is on the `bus`, on the `battery` or `shed` |
+| `loads` | Reports each load's figure, and whether it's on the `bus`, on the `battery` or `shed` |
 | `events [AFTER]` | Reports up to 1,000 changes after that event number, from the latest 10,000 |
 | `timetable` | Reports the bookings that haven't ended, earliest first |
 | `auto` | Reports the controller as `off`, `active` if the sets are needed, or `standby`, and any lockouts, as in `auto state=active locked=g1,g3` |
 | `help` | Lists the requests |
 
 The reasons are `speed_mismatch`, `phase_mismatch`, `not_live`, `no_fuel`, `no_such_source`,
-`no_such_generator`, `no_such_booking`, `overlap`, `too_many`, `automatic`, `bad_number` and `usage`.
-The connection is closed after `unknown_command`, `too_long` (over 256 bytes) and `full` (too many
-callers), and after an hour of silence.
+`no_such_generator`, `no_such_load`, `no_such_booking`, `overlap`, `too_many`, `automatic`,
+`bad_number` and `usage`. The connection is closed after `unknown_command`, `too_long` (over 256 bytes)
+and `full` (too many callers), and after an hour of silence.
 
 | In `status` | Means |
 |-|-|

@@ -6,7 +6,7 @@ import ./generator { Generator }
 import ./loads { Loads }
 import ./refusal { Refusal }
 import ./sharing { Offer }
-import ./site { Site }
+import ./site { Kilowatts, Site }
 import ./units { Millihertz, Watts }
 import ./wave { Wave }
 
@@ -42,7 +42,9 @@ pub type Board {
   claim shares_evenly(@generators)
   // **Priority.** The loads stay in the order that `new` took from the site file, which is the
   // order that `loads.shedding_follows_priority` is about.
-  claim every method { @loads.list == old @loads.list }
+  claim every method { @loads.follows_order(old @loads.list) }
+  // **Demand.** Only `set_demand` changes a load's figure.
+  claim every method except [set_demand] { @loads.list == old @loads.list }
   // **No needless shedding.** The bus carries every load that it can, and a load is dropped only
   // if the battery can't carry it either.
   claim is_bus_full(@mains, @generators, @loads)
@@ -169,8 +171,8 @@ spec fn earlier_limits(before: [Generator], after: [Generator]) -> Int {
   range_list(0, after.size).sum(i => if after[i].engine is :online { before[i].ceiling } else { 0 })
 }
 
-// No change takes a load off the bus unless a source leaves it too. Every method meets the first
-// two conditions.
+// No change takes a load off the bus unless a source leaves it too, or a figure changes. Every
+// method but `set_demand` meets the first two conditions.
 pub proof fn loads_stay_while_sources_do(before: Board, after: Board) {
   require after.loads.list == before.loads.list
   require uses_all_it_had(before.generators, after.generators, after.loads)
@@ -218,7 +220,7 @@ spec fn switches_only(before: Board, after: Board, source: Source) -> Bool {
 
 // The board has just the site file's equipment, in the file's order.
 pub spec fn Board.is_built_to(self, plan: Site) -> Bool {
-  @loads.list == plan.loads
+  @loads.follows_order(plan.loads)
     and @battery.rating == plan.battery
     and @generators.size == plan.generators.size
     and every i, set in @generators { set.rating == plan.generators[i] }
@@ -226,7 +228,7 @@ pub spec fn Board.is_built_to(self, plan: Site) -> Bool {
 
 // A site begins on the mains.
 pub fn Board.new(plan: Site) -> Board {
-  claim result.is_built_to(plan) and result.mains is :closed
+  claim result.is_built_to(plan) and result.loads.list == plan.loads and result.mains is :closed
 
   var generators = plan.generators.map(rating => Generator(rating)), loads = Loads(plan.loads)
   battery = Battery(plan.battery)
@@ -419,6 +421,20 @@ pub fn Board.refuel(edit self, index: Size) {
   }
 
   @generators[index].refuel()
+}
+
+// ## Loads
+
+pub fn Board.load_named(self, name: Str) -> Size {
+  @loads.list.find_where(load => load.name == name) else fail Refusal.no_such_load
+}
+
+pub fn Board.set_demand(edit self, rank: Size, kw: Kilowatts) {
+  require rank < @loads.list.size
+
+  if @loads.list[rank].kw == kw { return }
+  @loads.set_demand(rank, kw)
+  @charging_watts = dispatch(@mains, @battery, edit @generators, edit @loads)
 }
 
 // ## Time

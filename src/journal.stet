@@ -3,6 +3,7 @@
 import shared_state { Queue, Visitor }
 import ./board { Board, Mains }
 import ./loads { Loads, Supply }
+import ./site { Kilowatts }
 
 const max_events = 10_000
 const events_per_page = 1_000
@@ -34,7 +35,12 @@ pub fn Journal.page_after(self, id: Int) -> List<Event> {
   page
 }
 
-// Records whatever has changed since the last call: first the sources, and then the loads.
+// It's told of a new figure, so that `observe` needn't compare every load's in each tick.
+pub fn Journal.note_demand(edit self, name: Str, kw: Kilowatts, now: Int) {
+  @add(now, "load {name} kw={kw}")
+}
+
+// Records each state that has changed since the last call: first the sources', and then the loads'.
 pub fn Journal.observe(edit self, board: Board, now: Int) {
   if board.mains != @mains {
     @mains = board.mains

@@ -1,13 +1,13 @@
 // Decides what feeds each load. In priority order, the first so many are on the bus, the next are
 // on the battery, and the rest are shed.
 import ./battery { Battery }
-import ./site { Load }
+import ./site { Kilowatts, Load }
 import ./units { TotalWatts }
 
 pub type Supply = bus | battery | shed
 
 pub type Loads {
-  pub readonly list: List<Load>,
+  pub readonly list: List<Load>,    // Each has its present figure.
   pub readonly on_bus: Size = 0,    // How many the bus carries.
   pub readonly supplied: Size = 0,  // How many the bus and the battery carry between them.
 } where on_bus <= supplied <= list.size <= site.max_loads
@@ -29,6 +29,18 @@ pub proof fn shedding_follows_priority(loads: Loads, higher: Size, lower: Size) 
   require higher < lower
   claim if loads.supply(higher) is :shed { loads.supply(lower) is :shed }
   claim if loads.supply(lower) is :bus { loads.supply(higher) is :bus }
+}
+
+// The loads keep their supplies until the next `assign`.
+pub fn Loads.set_demand(edit self, rank: Size, kw: Kilowatts) {
+  require rank < @list.size
+
+  @list[rank].kw = kw
+}
+
+// The same loads in the same order, whatever they draw.
+pub spec fn Loads.follows_order(self, others: [Load]) -> Bool {
+  @list.size == others.size and every rank, load in @list { load.name == others[rank].name }
 }
 
 // What the loads of these ranks draw together.

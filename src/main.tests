@@ -850,3 +850,82 @@ test "`auto off` leaves everything as it is, and then the controller does no mor
     expect status_of("mains").starts_with("state=open ")
   })
 }
+
+// ## Demand
+
+test "a new figure shows at once, and asking for it again adds no event" with scenarios {
+  with_example_site(() => {
+    var expected = ask("loads")
+    expected[3] = "load hall-a kw=360 supply=bus"
+    order(["demand hall-a 360"])
+    expect ask("loads") == expected
+    expect status_of("mains") == "state=closed kw=1360"
+
+    order(["demand hall-a 360", "advance 60"])
+    expect ask("events") == ["ok 1", "event 1 seconds=0 load hall-a kw=360"]
+  })
+}
+
+test "the sets and their fuel follow the demand through a booked blackout" with scenarios {
+  with_example_site(() => {
+    order(["auto on", "book 600 1800", "demand cooling-a 250", "advance 660"])
+    expect each_sets("kw") == ["540", "540", "270"]
+    expect each_sets("fuel_seconds")[0] == "24491.6"
+    order(["demand hall-b 320"])
+    expect each_sets("kw") == ["548", "548", "274"]
+    order(["demand hall-b 150"])
+    expect each_sets("kw") == ["480", "480", "240"]
+    expect each_sets("fuel_seconds")[0] == "27089.2"
+    expect status_of("clock") == "seconds=660"
+
+    order(["advance 1260"])
+    expect each_sets("state") == ["stopped", "stopped", "stopped"]
+    expect status_of("mains") == "state=closed kw=1200"
+    expect ask("events")[0] == "ok 21"
+  })
+}
+
+test "the battery goes by a lower figure, but takes back no load that was shed" with scenarios {
+  with_example_site(() => {
+    order(["mains off", "demand hall-b 100"])
+    expect status_of("battery")
+      == "state=discharging kw=900 kwh=200 seconds_left=800 next_drop_seconds=706.6"
+    order(["demand offices 50"])
+    expect status_of("dropped") == "count=2 kw=170 names=offices,car-chargers"
+  })
+}
+
+test "a shed load that's turned down comes back on the bus" with scenarios {
+  with_example_site(() => {
+    replay_readme("A blackout")
+    order(["demand car-chargers 20"])
+    expect each_sets("kw") == ["600", "600", ""]
+    expect status_of("dropped") == "count=0 kw=0"
+    expect ask("events 22") == [
+      "ok 2",
+      "event 23 seconds=72 load car-chargers kw=20",
+      "event 24 seconds=72 load car-chargers supply=bus",
+    ]
+  })
+}
+
+test "`demand` checks its words, then its number, and then its load" with scenarios {
+  with_example_site(() => {
+    order([each("auto off", "auto on")])
+    expect ask("help").has("demand LOAD KW")
+    for words in ["", "hall-a", "hall-a 0 0"] { expect ask("demand {words}") == ["err usage"] }
+    for kw in ["0", "100001", "2.5", "2.0", "-5", "+5", "lots", "99999999999999999999"] {
+      for name in ["hall-a", "nobody"] { expect ask("demand {name} {kw}") == ["err bad_number"] }
+    }
+
+    for name in ["nobody", "g1", "mains", "hall", "Hall-a"] {
+      expect ask("demand {name} 50") == ["err no_such_load"]
+    }
+
+    expect ask("events") == ["ok 0"]
+    order(["demand car-chargers 100000"])
+    expect status_of("mains") == "state=closed kw=101180"
+    order(["demand car-chargers 1"])
+    expect status_of("mains") == "state=closed kw=1181"
+  })
+}

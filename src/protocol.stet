@@ -1,5 +1,6 @@
 // Parses a line into a request. README.md describes the commands.
 import ./refusal { Refusal }
+import ./site { Kilowatts }
 import ./units { Millihertz }
 
 // One `advance` goes at most an hour, since every other caller waits for it.
@@ -19,6 +20,7 @@ pub type Command =
   | close(source: Text)
   | sync(source: Text)
   | open(source: Text)
+  | demand(load: Text, kw: Kilowatts)
   | advance(Ticks)
   | book(from: Int, to: Int)  // In ticks on the clock.
   | unbook(from: Int)
@@ -37,6 +39,7 @@ pub const usages: List<Text> = [
   "close SOURCE",
   "sync SOURCE",
   "open SOURCE",
+  "demand LOAD KW",
   "advance SECONDS",
   "book FROM TO",
   "unbook FROM",
@@ -62,6 +65,7 @@ pub fn parse(line: [u8]) -> Request {
     ["close", source] => :command(:close(source))
     ["sync", source] => :command(:sync(source))
     ["open", source] => :command(:open(source))
+    ["demand", name, kw] => :command(:demand(name, parse_kw(kw) else fail Refusal.bad_number))
     ["advance", seconds] => :command(:advance(parse_ticks(seconds) else fail Refusal.bad_number))
     ["book", from, to] => :command(:book(parse_time(from), parse_time(to)))
     ["unbook", from] => :command(:unbook(parse_time(from)))
@@ -75,6 +79,8 @@ pub fn parse(line: [u8]) -> Request {
 }
 
 fn is_command(word: Str) -> Bool { usages.any(usage => usage.cut(' ').0 == word) }
+
+fn parse_kw(digits: Str) -> Kilowatts? { Kilowatts.of(try digits.parse_digits(10)) }
 
 fn parse_ticks(seconds: Str) -> Ticks? { Ticks.of(try units.read_seconds(seconds)) }
 

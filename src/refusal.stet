@@ -5,6 +5,7 @@ pub type Refusal =
   | bad_number  // A number is malformed or out of range.
   | no_such_source
   | no_such_generator
+  | no_such_load
   | no_fuel
   | not_live  // The source has no power to give.
   | speed_mismatch

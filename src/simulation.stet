@@ -82,7 +82,8 @@ spec fn gains_no_fuel(before: Board, after: Board) -> Bool {
 }
 
 pub fn Simulation.new(plan: Site) -> Simulation {
-  claim result.board.is_built_to(plan) and result.waits_only_as_needed()
+  claim result.board.is_built_to(plan) and result.board.loads.list == plan.loads
+  claim result.waits_only_as_needed()
 
   board = Board(plan)
   Simulation {
@@ -159,6 +160,11 @@ pub fn Simulation.run(edit self, command: Command) {
       @syncing.push_unique(source)
     }
     :open(name) => open_and_cancel(@board.source_named(name), edit @board, edit @syncing)
+    :demand(name, kw) => {
+      rank = @board.load_named(name)
+      if @board.loads.list[rank].kw != kw { @journal.note_demand(name, kw, @now) }
+      @board.set_demand(rank, kw)
+    }
     :advance(ticks) => for _ in 0..ticks {
       invariant @timetable.blackouts.size <= old @timetable.blackouts.size
 
