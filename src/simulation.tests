@@ -9,6 +9,10 @@ type Speed = Int where 49_850 <= it <= 50_150  // Near enough to come into step.
 type Pause = Int where 1 <= it <= 1_200
 type Notice = Int where 0 <= it <= 2_400
 
+// A load's new figure is usually a percentage of its present one, so that it suits any site.
+type Scale = Int where 25 <= it <= 300
+type Figure = scaled(Scale) | exact(site.Kilowatts)
+
 type Step =
   | cut
   | restore
@@ -19,6 +23,7 @@ type Step =
   | close(Unit)
   | sync(Unit)
   | open(Unit)
+  | demand(place: Few, figure: Figure)
   | advance(Pause)
   | book(notice: Notice, length: Pause)
   | unbook(place: Few)
@@ -28,6 +33,13 @@ type Step =
 fn Unit.name_on(self, board: Board) -> Text {
   if self is :mains { return "mains" }
   board.generators[(Int(self) - 1) % board.generators.size].rating.name
+}
+
+fn Figure.kw_for(self, load: site.Load) -> site.Kilowatts {
+  match self {
+    :scaled(percent) => min((load.kw * percent).ceil_div(100), 100_000)
+    :exact(kw) => kw
+  }
 }
 
 fn Step.command(self, state: Simulation) -> Command {
@@ -42,6 +54,10 @@ fn Step.command(self, state: Simulation) -> Command {
     :close(unit) => :close(unit.name_on(board))
     :sync(unit) => :sync(unit.name_on(board))
     :open(unit) => :open(unit.name_on(board))
+    :demand(place, figure) => {
+      load = board.loads.list[(place - 1) % board.loads.list.size]
+      :demand(load.name, figure.kw_for(load))
+    }
     :advance(ticks) => :advance(ticks)
     :book(notice, length) => :book(state.now + notice, state.now + notice + length)
     :unbook(place) => :unbook(state.timetable.blackouts.get(place - 1)?.from else 0)
@@ -180,6 +196,28 @@ test "a caller who follows the events knows what feeds each load" (
   }
 }
 
+test "each load has the figure that was last asked for, and each change has one event" (
+  layout: Layout,
+  steps: List<Step>,
+) {
+  var state = each_site(layout)
+  var figures = Map.of(state.board.loads.list, load => (load.name, load.kw))
+  for step in steps {
+    seen = state.events().last()?.id else 0
+    var expected = List<Text>()
+    if step.command(state) is :demand(name, kw) and figures.get(name) != kw {
+      figures[name] = kw
+      expected.push("load {name} kw={kw}")
+    }
+
+    state.attempt(step)
+    expect state.board.loads.list.all(load => figures.get(load.name) == load.kw)
+    events = state.journal.page_after(seen).map(event => event.what)
+    expect events.first_items(expected.size) == expected
+    expect events.count(what => what.contains(" kw=")) == expected.size
+  }
+}
+
 test "a caller who follows the events knows each source's state" (
   layout: Layout,
   steps: List<Step>,
@@ -222,17 +260,20 @@ test "the battery drops its next load just when it said it would" (
     .after(steps + [:auto(false), :stop(:g1), :stop(:g2), :stop(:g3), :stop(:g4), :cut])
   forecast = state.board.loads.ticks_until_shed(state.board.battery) else return
   supplied = state.board.loads.supplied
-  state.run(:advance(forecast - 1))
+  for _ in 1..forecast { state.tick() }  // A small load can outlast the longest `advance`.
   expect state.board.loads.supplied == supplied
   state.tick()
   expect state.board.loads.supplied < supplied
 }
 
 test "two sets on the bus settle at shares that match their ratings" (steps: List<Step>) {
-  // This brings them into step with each other, whatever the steps did.
+  // This brings them into step with each other under the site file's loads, whatever the steps did.
   joining: List<Step> = [
     :auto(false),
     :cut,
+    :demand(1, :exact(100)),
+    :demand(2, :exact(200)),
+    :demand(3, :exact(150)),
     :refuel(:g1),
     :refuel(:g2),
     :start(:g1),
@@ -307,6 +348,8 @@ fn Simulation.needless_commands(self) -> List<Command> {
     if not @controller.is_on { commands.push(:trim(name, set.trim)) }
     if set.fuel == set.rating.tank() { commands.push(:refuel(name)) }
   }
+
+  for load in @board.loads.list { commands.push(:demand(load.name, load.kw)) }
 
   if @controller.is_on { return commands }  // It would refuse the rest.
   for unit in Unit.all {
