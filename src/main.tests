@@ -929,3 +929,110 @@ test "`demand` checks its words, then its number, and then its load" with scenar
     expect status_of("mains") == "state=closed kw=1181"
   })
 }
+
+// Leaves g1 alone on the bus at 60 kW, with all of its 200 kW step to give.
+fn carry_light_loads() {
+  order(["demand core 20", "demand hall 20", "demand office 20"])
+  order(["trim g1 50.1", "start g1", "sync g1", "advance 20", "mains off"])
+  expect status_of("bus").ends_with(" kw=60 accepts_kw=200")
+}
+
+test "rises share one step, and the least important load makes way for the rest" with scenarios {
+  with_server(() => {
+    carry_light_loads()
+    seen = events_after(0).size
+    order(["demand hall 120", "demand core 120"])
+    expect status_of("bus").ends_with(" kw=260 accepts_kw=0")
+    order(["demand core 121"])
+    expect status_of("bus").ends_with(" kw=241 accepts_kw=19")
+
+    order(["advance 1"])
+    expect events_after(seen) == [
+      "20 load hall kw=120",
+      "20 load core kw=120",
+      "20 load core kw=121",
+      "20 load office supply=battery",
+      "20.1 load office supply=bus",
+    ]
+  })
+}
+
+test "a load that rises off the bus has to come back as one block" with scenarios {
+  with_server(() => {
+    carry_light_loads()
+    order(["demand hall 241", "advance 10", "demand hall 201", "advance 10"])
+    expect supplies() == ["bus", "battery", "battery"]
+    order(["demand hall 200"])
+    expect supplies() == ["bus", "bus", "battery"]
+  })
+}
+
+test "the charger gives way to a rise before any load does" with scenarios {
+  with_server(() => {
+    order(["mains off", "advance 60", "start g1", "sync g1", "demand office 50", "advance 30"])
+    expect status_of("battery").starts_with("state=charging kw=50 ")
+    order(["demand hall 240"])
+    expect status_of("battery").starts_with("state=charging kw=10 ")
+    expect supplies() == ["bus", "bus", "bus"]
+  })
+}
+
+test "a rise beyond the inverter sheds from the bottom, and a fall doesn't undo that"
+    with scenarios {
+  with_server(() => {
+    order(["mains off", "demand core 101", "demand core 100"])
+    expect events_after(4)
+      == ["0 load core kw=101", "0 load hall supply=shed", "0 load core kw=100"]
+    order(["demand core 100000"])
+    expect status_of("dropped") == "count=3 kw=100350 names=core,hall,office"
+  })
+}
+
+test "a rise on the bus raises the battery's reserve" with scenarios {
+  with_server(() => {
+    order(["demand office 250", "trim g1 50.1", "start g1", "sync g1", "advance 20", "mains off"])
+    expect status_of("battery")
+      == "state=discharging kw=250 kwh=10 seconds_left=144 next_drop_seconds=72"
+    order(["demand hall 300"])
+    expect status_of("battery").ends_with(" seconds_left=144 next_drop_seconds=48")
+
+    order(["demand hall 200", "advance 60", "demand hall 300"])
+    expect supplies() == ["bus", "bus", "shed"]
+  })
+}
+
+test "the controller calls the mains back early when a rise takes a load off the bus"
+    with scenarios {
+  with_example_site(() => {
+    order(["auto on", "mains off", "advance 120", "mains on", "demand hall-a 500"])
+    expect not is_waiting("mains")
+    order(["demand hall-a 501"])
+    expect is_waiting("mains") and supplies().last() == "battery"
+    order(["advance 20"])
+    expect status_of("mains").starts_with("state=closed ")
+    expect supplies().all(supply => supply == "bus")
+  })
+}
+
+test "callers who ask for one figure at the same time add one event" with scenarios {
+  with_server(() => {
+    callers: List<(Text, Text)> = [("a", "hall"), ("b", "hall"), ("c", "core")]
+    replies = simulate(
+      only: [],
+      () => tasks.map(callers, ((caller, load)) => ask("demand {load} 70", caller)),
+    )
+    expect replies == [["ok"], ["ok"], ["ok"]]
+    expect events_after(0).sorted() == ["0 load core kw=70", "0 load hall kw=70"]
+    expect status_of("mains") == "state=closed kw=290"
+  })
+}
+
+test "a restart brings back the site file's figures" with scenarios {
+  with_server(() => {
+    before = ask("loads")
+    order(["demand hall 70"])
+    send_sigterm()
+    scenarios.start([])
+    expect ask("loads", "newcomer") == before
+  })
+}
