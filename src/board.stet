@@ -426,15 +426,35 @@ pub fn Board.refuel(edit self, index: Size) {
 // ## Loads
 
 pub fn Board.load_named(self, name: Str) -> Size {
+  claim succeeds == @loads.list.any(load => load.name == name)
+  claim if succeeds {
+    result < @loads.list.size and @loads.list[result].name == name
+  }
+
   @loads.list.find_where(load => load.name == name) else fail Refusal.no_such_load
 }
 
 pub fn Board.set_demand(edit self, rank: Size, kw: Kilowatts) {
   require rank < @loads.list.size
+  claim every i, load in @loads.list {
+    load.kw == if i == rank { kw } else { (old @loads.list)[i].kw }
+  }
+
+  claim if old @loads.list[rank].kw == kw { identical(self, old self) }
+
+  // **No harm.** It costs no more important load its supply, and a fall costs no load anything.
+  claim @loads.is_no_worse(old @loads, count: rank)
+  claim if kw <= old @loads.list[rank].kw {
+    @loads.is_no_worse(old @loads, count: @loads.list.size)
+  }
 
   if @loads.list[rank].kw == kw { return }
   @loads.set_demand(rank, kw)
   @charging_watts = dispatch(@mains, @battery, edit @generators, edit @loads)
+
+  prove (old @generators).sum(set => set.output) <= earlier_limits(old @generators, @generators)
+  spec lighter = if kw <= old @loads.list[rank].kw { @loads.list.size } else { rank }
+  proof loads.lighter_loads_stay(old @loads, @loads, lighter, @battery)
 }
 
 // ## Time

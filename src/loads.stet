@@ -43,6 +43,11 @@ pub spec fn Loads.follows_order(self, others: [Load]) -> Bool {
   @list.size == others.size and every rank, load in @list { load.name == others[rank].name }
 }
 
+// None of the first `count` loads has left the bus or been shed.
+pub spec fn Loads.is_no_worse(self, before: Loads, count: Int) -> Bool {
+  @on_bus >= min(before.on_bus, count) and @supplied >= min(before.supplied, count)
+}
+
 // What the loads of these ranks draw together.
 pub fn Loads.watts_between(self, from: Size, to: Size) -> TotalWatts {
   require from <= to <= @list.size
@@ -107,6 +112,38 @@ pub spec fn Loads.keeps_reserve(self, battery: Battery) -> Bool {
   if @supplied == @on_bus { return true }
   reserve = @watts_between(0, @supplied - 1) * battery.rating.reserve_seconds * 10
   battery.energy - @battery_watts() >= reserve
+}
+
+// Loads that draw no more than they did still fit where they were, on the bus or on the battery.
+pub proof fn lighter_loads_stay(before: Loads, after: Loads, count: Size, battery: Battery) {
+  require count <= after.list.size and after.list.size == before.list.size
+  require every rank in 0..count { after.list[rank].kw <= before.list[rank].kw }
+  require after.on_bus == after.list.size
+    or after.watts_between(0, after.on_bus + 1) > before.bus_watts()
+  require before.battery_watts() <= battery.rating.inverter_kw * 1_000
+  require before.keeps_reserve(battery) and after.is_beyond_battery(before.supplied, battery)
+  claim after.is_no_worse(before, count)
+
+  if after.on_bus < min(before.on_bus, count) {
+    part_draws_less(after, 0, after.on_bus + 1, before, 0, before.on_bus)
+  } else if after.supplied < min(before.supplied, count) {
+    part_draws_less(after, after.on_bus, after.supplied + 1, before, before.on_bus, before.supplied)
+    part_draws_less(after, 0, after.supplied, before, 0, before.supplied - 1)
+    prove after.watts_between(0, after.supplied) * battery.rating.reserve_seconds
+      <= before.watts_between(0, before.supplied - 1) * battery.rating.reserve_seconds
+  }
+}
+
+proof fn part_draws_less(part: Loads, from: Size, to: Size, whole: Loads, start: Size, end: Size) {
+  require start <= from <= to <= end <= whole.list.size and to <= part.list.size
+  require every rank in from..to { part.list[rank].kw <= whole.list[rank].kw }
+  claim part.watts_between(from, to) <= whole.watts_between(start, end)
+
+  prove part.watts_between(from, to) <= whole.watts_between(from, to)
+  prove whole.watts_between(start, end)
+    == whole.watts_between(start, from)
+      + whole.watts_between(from, to)
+      + whole.watts_between(to, end)
 }
 
 // Stops at the first load that doesn't fit, even if a later one would.

@@ -44,6 +44,8 @@ pub type Simulation {
   }
   // **Fuel.** Only the `refuel` command fills a tank.
   claim every method except [run] { gains_no_fuel(old @board, @board) }
+  // **Demand.** Time and the controller change no load's figure.
+  claim every method except [run] { @board.loads.list == old @board.loads.list }
   // **Timetable.** No blackout's end is ever missed.
   claim @timetable.is_current(@now)
   // **Lockouts.** A set that's locked out never turns, and only a caller's command changes that.
@@ -113,6 +115,18 @@ pub fn Simulation.run(edit self, command: Command) {
   }
 
   claim if command is not :refuel(_) { gains_no_fuel(old @board, @board) }
+
+  // A load's figure changes only by a `demand` that names it, which always works.
+  claim every rank, load in @board.loads.list {
+    load.kw == (old @board.loads.list)[rank].kw or command == :demand(load.name, load.kw)
+  }
+
+  claim if command is :demand(name, kw) {
+    succeeds == (old @board.loads.list).any(load => load.name == name)
+      and (if succeeds {
+        @board.loads.list.any(load => load.name == name and load.kw == kw)
+      })
+  }
 
   // A booking can cut the mains and restore it within one `advance`.
   claim if command is not :open(_) {
