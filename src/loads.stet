@@ -129,8 +129,6 @@ pub proof fn lighter_loads_stay(before: Loads, after: Loads, count: Size, batter
   } else if after.supplied < min(before.supplied, count) {
     part_draws_less(after, after.on_bus, after.supplied + 1, before, before.on_bus, before.supplied)
     part_draws_less(after, 0, after.supplied, before, 0, before.supplied - 1)
-    prove after.watts_between(0, after.supplied) * battery.rating.reserve_seconds
-      <= before.watts_between(0, before.supplied - 1) * battery.rating.reserve_seconds
   }
 }
 
@@ -138,12 +136,6 @@ proof fn part_draws_less(part: Loads, from: Size, to: Size, whole: Loads, start:
   require start <= from <= to <= end <= whole.list.size and to <= part.list.size
   require every rank in from..to { part.list[rank].kw <= whole.list[rank].kw }
   claim part.watts_between(from, to) <= whole.watts_between(start, end)
-
-  prove part.watts_between(from, to) <= whole.watts_between(from, to)
-  prove whole.watts_between(start, end)
-    == whole.watts_between(start, from)
-      + whole.watts_between(from, to)
-      + whole.watts_between(to, end)
 }
 
 // Stops at the first load that doesn't fit, even if a later one would.

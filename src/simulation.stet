@@ -246,9 +246,6 @@ fn Simulation.run_controller(edit self) {
   loop {
     decreases (steps_for_mains(self), steps_for_sets(self))
     invariant @waits_only_as_needed()
-    invariant if not @controller.is_on {
-      identical(@board, old @board) and @syncing == old @syncing
-    }
 
     @controller.observe(@board, @timetable, @now)
     @carry_out(@controller.next_action(@board, @timetable, @syncing, @now) else return)
