@@ -99,6 +99,41 @@ def run_timetable():
     assert len(operator.ask("timetable")) == 92
 
 
+def run_demand():
+    operator = Client()
+
+    def demand_all(kw):
+        def demand_some(first):
+            caller = Client()
+            for name in LOADS[first::20]:
+                caller.ask(f"demand {name} {kw}")
+
+        with ThreadPoolExecutor(20) as pool:
+            list(pool.map(demand_some, range(20)))
+
+    demand_all(100_000)
+    assert operator.status("mains")["kw"] == "100000000"
+    events = [event.split(maxsplit=3)[3] for event in operator.ask("events")]
+    assert sorted(events) == [f"load {name} kw=100000\n" for name in LOADS]
+
+    # A set can carry just one such load, and the battery takes back none that it shed.
+    for command in ["auto on", "mains off", "advance 60"]:
+        operator.ask(command)
+    assert operator.status("dropped")["names"] == ",".join(LOADS[32:])
+
+    demand_all(1)
+    assert operator.status("dropped")["count"] == "0"
+
+    # One rise that's beyond the last set's step fills the inverter, and sheds every other load.
+    operator.ask("auto off")
+    for name in GENERATORS[1:]:
+        operator.ask(f"stop {name}")
+    operator.ask("advance 3600")
+    operator.ask(f"demand {LOADS[0]} 100000")
+    assert operator.ask("loads")[0].endswith(" kw=100000 supply=battery\n")
+    assert operator.status("dropped")["names"] == ",".join(LOADS[1:])
+
+
 def fill_with_callers():
     callers = []
     for _ in range(FEW_FILES):
@@ -137,6 +172,9 @@ with running_server():
 
 with running_server():
     run_timetable()
+
+with running_server():
+    run_demand()
 
 # The listener works out how many callers fit from its limit on open files.
 with running_server(lambda: resource.setrlimit(resource.RLIMIT_NOFILE, (FEW_FILES, FEW_FILES))):
