@@ -3,8 +3,8 @@
 A TCP server that simulates a data center's standby power: the utility feed, several generators, and
 the batteries that bridge the gap. Callers cut the mains, start engines, trim their speeds and close
 breakers. The switchboard tracks phase angles, shares the load, sheds it by priority, and reports
-battery time, fuel and dropped loads. Blackouts can be booked in a timetable, and a controller can run
-the board by itself.
+battery time, fuel and dropped loads. Blackouts can be booked in a timetable, a controller can run the
+board by itself, and what a load draws can be changed during a drill.
 
     stet build
     tmp/main --listen 127.0.0.1:7500 --site site.json --manual-clock
@@ -12,7 +12,7 @@ the board by itself.
 Time moves in ticks of 0.1 s. It follows the real clock, or with `--manual-clock` it moves only by
 `advance`, so that a drill repeats exactly. All callers share one site. There's no sign-in, so listen
 only where every caller is trusted. Nothing is saved: each start is on the mains, with full tanks, a
-full battery, nothing booked and the controller off.
+full battery, the site file's loads, nothing booked and the controller off.
 
 ## A blackout
 
@@ -99,6 +99,30 @@ The controller acts after each command and tick, and does only what a caller cou
 - While it's on, `stop` is a breakdown, and locks that set out until a caller's `start` succeeds.
   `trim`, `close`, `sync` and `open` get `err automatic`.
 
+## A surge
+
+On a fresh server, a hall grows to more than the sets can carry, and the least important load makes way.
+
+    > auto on
+    ok
+    > book 600 1800
+    ok
+    > advance 660
+    ok
+    > demand hall-b 550
+    ok
+    > demand car-chargers 70
+    ok
+    > events 10
+    ok 4
+    event 11 seconds=660 load hall-b kw=550
+    event 12 seconds=660 load car-chargers supply=battery
+    event 13 seconds=660 load car-chargers kw=70
+    event 14 seconds=660 load car-chargers supply=bus
+
+`demand` can be sent at any time, and takes none. The sets accept a rise only within their steps, as
+they do any block.
+
 ## The protocol
 
 A request is one line. The reply is `ok`, `err REASON`, or for a report `ok N` and then N lines. A
@@ -143,7 +167,8 @@ and `full` (too many callers), and after an hour of silence.
 
 Start from [site.json](site.json). It may have 32 generators and 1,000 loads.
 
-- **loads** come in priority order, most important first. Each is one block, which is never split.
+- **loads** come in priority order, most important first. Each is one block, which is never split. It
+  draws its `kw` until a `demand` changes that, and the file is never written.
 - **generators** each have a rating, `kw`, and a largest block, `step_kw`, which they regain evenly
   over five seconds. Their fuel use rises evenly from the idle figure to the full one.
 - **battery** carries what the bus can't, up to `inverter_kw`. It sheds a load rather than have less
@@ -170,9 +195,13 @@ they also cover any operation that's added later.
 - **Priority.** The order is the site file's, and never changes. A load is never shed while a more
   trivial one has power.
 - **No needless shedding.** A load is off the bus only if the mains breaker is open and the generators
-  can't accept it along with those above it, and it leaves the bus only when a source does. It's
-  dropped only if the battery can't carry it either, within its inverter's rating and its reserve.
-  That's judged before any waiting breaker closes, even one that closes in the same tick.
+  can't accept it along with those above it, and it leaves the bus only when a source does, or when
+  its figure or a more important load's rises. It's dropped only if the battery can't carry it either,
+  within its inverter's rating and its reserve. That's judged before any waiting breaker closes, even
+  one that closes in the same tick.
+- **Demand.** Each load begins at the site file's figure, which changes only by a `demand` that names
+  it, and to the figure asked for. That always works for a load that exists. The new figure never
+  sheds a more important load or takes it off the bus, and a lower one does neither to any load.
 - **Balance.** Without the mains, the generators give exactly what the bus draws. Beside it, they give
   as much of that as they can.
 - **The battery.** It never gives more than it holds or than its inverter allows. It charges only while
@@ -196,12 +225,13 @@ rest is only tested:
 
 - Reading the site file and the requests, and the wording and figures of replies.
 - That each request does what it asks and no more, such as that `sync` begins a wait, that `open`
-  cancels only its own, and that `advance` goes as far as it says. Finding a source by name is proved.
+  cancels only its own, and that `advance` goes as far as it says. Finding a source or a load by name is
+  proved.
 - The controller's two waits of 60 seconds, the order of its actions, that it does no more than its
   rules say, and which requests are refused as `automatic`.
 - The forecasts, the events, the real clock, and callers who act at the same time.
-- That asking for what's already so changes nothing. That's proved of the board's breakers, engines
-  and mains, but not of a whole command.
+- That asking for what's already so changes nothing. That's proved of the board's breakers, engines,
+  mains and loads, but not of a whole command.
 
 Generated sequences of commands run on a site with two sets, and on generated sites with four unlike
 ones. On the latter, the timetable and the controller are also compared with a model of an operator who

@@ -1036,3 +1036,7 @@ test "a restart brings back the site file's figures" with scenarios {
     expect ask("loads", "newcomer") == before
   })
 }
+
+test "the README's surge goes as it's written" with scenarios {
+  with_example_site(() => replay_readme("A surge"))
+}
