@@ -1,0 +1,46 @@
+# Reviews
+
+## 2027-01-07, at 418bfb4
+
+**No bug was found.**
+
+### What was tried
+All of it ran against the built server.
+
+- 220,500 random commands on 1,470 sites, with up to five unlike sets, tiny tanks, empty batteries and
+  no loads. After each, the events matched `status` and `loads`, the power added up, the priority
+  order held, and a refusal changed nothing. Splitting an `advance` changed no answer. Drops and dry
+  tanks came when they were forecast, and the controller left no breaker waiting for good.
+- Odd numbers, the ends of the ranges, odd spaces and bytes, lines of 256 and 257 bytes, a last line
+  with no ending, and commands sent behind a bad line.
+- Site files that were empty, cut short, doubled, misspelled, out of range, or overwritten while in use.
+- Sixteen callers sending 8,000 `demand`s at once, one who never reads, one who pauses mid-line, and a
+  five-second stall under the real clock. No event was lost or doubled, and the clock caught up.
+- A year of blackouts, three a day, took about a minute and 4 MB. An hour on a site with 32 sets and
+  1,000 loads took about 0.15 s.
+
+The hour of silence that closes a connection wasn't tried.
+
+### For the owner to decide
+These follow README.md or NOTES.md, so they aren't counted as bugs, but each could spoil a drill. Each
+begins on a fresh server with site.json and the manual clock.
+
+1. **Should a load that moves to the battery push those below it off the bus?** Send `auto on`,
+   `mains off`, `advance 60` and `demand hall-b 1000`. hall-b moves to the battery, and cooling-b,
+   offices and car-chargers go from the bus to `shed`. They draw 400 kW, `status` has `accepts_kw=600`,
+   and every load above them has power. That follows from "A load that doesn't fit keeps every load
+   below it waiting too". But NOTES.md's fourth rule, read by itself, says that a load is never dropped
+   while the bus could go on carrying it. Either that rule needs the exception, or they should stay.
+2. **Should a mistyped `demand` be undone by correcting it at once?** It isn't, even if no time passes.
+   - On the sets: send `auto on`, `mains off`, `advance 60`, `demand hall-a 7000`, `demand hall-a 700`
+     and `advance 3600`. Six loads, 1,600 kW, are still dark, while sets rated at 1,500 kW give 100.
+     hall-a has to come back as one block, and their steps add up to 600. Without the typo, they give
+     1,500 kW, and only offices and car-chargers are dark.
+   - On the battery: send `mains off`, `demand hall-a 3000` and `demand hall-a 300`. Four more loads,
+     1,000 kW, stay dark until the bus can take them, though the battery is full.
+3. **Should `auto off` warn of syncs that can never close?** Send `auto on`, `mains off`, `auto off`
+   and `advance 3600`. Every trim is left at 50.1, so g2 and g3 never drift into phase with g1. They
+   still show `sync=waiting`, and 1,200 kW is dark until a caller trims a set.
+
+Gaps that the owner has already settled aren't asked again. Two were tried, and are as NOTES.md says:
+with no reserve a trivial load empties the battery, and `events` doesn't say what a caller has missed.
