@@ -177,31 +177,32 @@ Start from [site.json](site.json). It may have 32 generators and 1,000 loads.
 ## What's proved
 
 These hold for every site and every sequence of commands, and for all that the timetable and the
-controller do. Most of the claims are below the types in src/board.stet and src/simulation.stet, where
-they also cover any operation that's added later.
+controller do. Read them with the list below of what's only tested. Most of the claims are below the
+types in src/board.stet and src/simulation.stet.
 
-- **Breakers.** One never joins two live sources that are out of step, and `close` always works on a
-  source that's in step. A waiting `sync` waits until `close` would work and no longer, unless its
-  source is lost or an `open` cancels it. Which of several goes first is only tested, and so is that
-  the controller cancels a set's only while the sets aren't needed.
+- **Breakers.** One never joins two live sources that are out of step. With the controller off, `close`
+  always works on a source that's in step. A waiting `sync` closes its breaker as soon as `close`
+  would. It's canceled only by `open`, by the controller, or by the loss of its source.
 - **Speeds and phases.** They change only as time passes, or as sources that are in step join. A set
-  that leaves the bus keeps the bus's. In each tick a phase moves by its speed, and a speed follows its
-  trim at 0.5 Hz a second. Off the mains, the bus follows its sets' trims, weighted by their ratings.
+  that leaves the bus keeps the bus's speed and phase. In each tick a phase moves by its speed, and a
+  speed follows its trim at 0.5 Hz a second. Off the mains, the bus follows its sets' trims, weighted by
+  their ratings.
 - **Blocks.** No generator ever gives more than its rating, or gains more than its step at once. What
   it can accept comes back no faster than one step in five seconds.
-- **Sharing.** Each set on the bus gives at least its share by rating, to the watt below, or else all
-  that it can accept. No set works harder, for its rating, than one that could accept more, give or
-  take a watt each.
+- **Sharing.** Each set on the bus gives at least its share by rating, or else all that it can accept.
+  No set works harder, for its rating, than one that could accept more. Both allow a watt a set for
+  rounding.
 - **Priority.** The order is the site file's, and never changes. A load is never shed while a more
   trivial one has power.
-- **No needless shedding.** A load is off the bus only if the mains breaker is open and the generators
-  can't accept it along with those above it, and it leaves the bus only when a source does, or when
-  its figure or a more important load's rises. It's dropped only if the battery can't carry it either,
-  within its inverter's rating and its reserve. That's judged before any waiting breaker closes, even
-  one that closes in the same tick.
-- **Demand.** Each load begins at the site file's figure, which changes only by a `demand` that names
-  it, and to the figure asked for. That always works for a load that exists. The new figure never
-  sheds a more important load or takes it off the bus, and a lower one does neither to any load.
+- **No needless shedding.** A load is off the bus only if the mains breaker is open, and the generators
+  can't accept it along with every load above it, even one that's on the battery. It leaves the bus
+  only when a source does, or when its figure or a more important load's rises. It's shed only if, at
+  that moment, the battery can't carry it either, within its inverter's rating and its reserve. That's
+  judged before any waiting breaker closes, even in the same tick.
+- **Demand.** Each load begins at the site file's figure. That changes only by a `demand` that names
+  the load, which always sets the figure asked for. At that moment, a rise never sheds a load above it
+  or takes one off the bus, and a fall does neither to any load. A rise can still run the battery or the
+  tanks down sooner, so that the loads above it are shed earlier.
 - **Balance.** Without the mains, the generators give exactly what the bus draws. Beside it, they give
   as much of that as they can.
 - **The battery.** It never gives more than it holds or than its inverter allows. It charges only while
@@ -210,28 +211,38 @@ they also cover any operation that's added later.
   trivial one, and never takes back a load that was shed.
 - **Fuel.** A tank gains only by `refuel`, and loses only as time passes, at the site file's rate for
   its load. No engine turns on an empty tank.
-- **The timetable.** Its bookings are in order, at most 100, and never overlap or touch. Time cuts the
-  mains just at a booking's FROM, and restores it just at a TO.
+- **The timetable.** Its bookings are in order, at most 100, and never overlap or touch. As time
+  passes, the mains is cut at the FROM of each booking that it holds, restored at the TO, and otherwise
+  left alone.
 - **The controller.** Nothing that it does takes a load off the bus, and it always finishes acting.
-  After each command and tick with it on, an open mains is waiting to close if a load is off the bus.
-  If the sets are needed, each that has fuel and isn't locked out is on the bus or waiting to join, at
-  the right trim. If not, none is.
+  While it's on, these hold after each command and tick:
+  - If a load is off the bus and the mains is on, the mains is waiting to close.
+  - If the sets are needed, each that has fuel and isn't locked out is on the bus or waiting to join,
+    at the right trim.
+  - If they aren't needed, none is on the bus or waiting to join.
 - **Lockouts.** A set that's locked out is always stopped. Only a caller's `stop` with the controller
   on locks one out, and only a caller's successful `start` unlocks it.
-- A refused command changes nothing, and the board's code never panics.
+- **Refusals.** A refused command changes nothing.
+- **Crashes.** The code for the breakers, the sets, the loads and the battery never panics.
 
-The proofs begin at a site and a command that have been read, and end at the simulation's state. The
-rest is only tested:
+The rest is only tested:
 
+- That a set can accept as much as its step and its rating allow. The rules above go by the program's
+  own figure for what a set can accept, which is proved never to be too high. If it were too low, loads
+  could stay dark with every rule still met.
+- That the equipment keeps pace with the clock. What a tick does to speeds, fuel and the battery is
+  proved, but not that it's done just once for each 0.1 s.
+- That a booking stays in the timetable until it ends or is unbooked.
 - Reading the site file and the requests, and the wording and figures of replies.
 - That each request does what it asks and no more, such as that `sync` begins a wait, that `open`
   cancels only its own, and that `advance` goes as far as it says. Finding a source or a load by name is
   proved.
-- The controller's two waits of 60 seconds, the order of its actions, that it does no more than its
-  rules say, and which requests are refused as `automatic`.
+- That asking for what's already so, such as closing a closed breaker, changes nothing at all.
+- Which of several waiting breakers closes first.
+- The rest of the controller: that its trims do bring each waiting source into step, its two waits of 60
+  seconds, the order of its actions, and which requests are refused as `automatic`. Also that it does
+  no more than its rules say, and so never cancels the `sync` of a set that's needed.
 - The forecasts, the events, the real clock, and callers who act at the same time.
-- That asking for what's already so changes nothing. That's proved of the board's breakers, engines,
-  mains and loads, but not of a whole command.
 
 Generated sequences of commands run on a site with two sets, and on generated sites with four unlike
 ones. On the latter, the timetable and the controller are also compared with a model of an operator who
