@@ -44,3 +44,45 @@ begins on a fresh server with site.json and the manual clock.
 
 Gaps that the owner has already settled aren't asked again. Two were tried, and are as NOTES.md says:
 with no reserve a trivial load empties the battery, and `events` doesn't say what a caller has missed.
+
+## 2027-01-07, second review, at 9a70e9f
+
+**No bug was found.** This review looked where the one above didn't. That one's three questions are
+still open.
+
+### What was tried
+All of it ran against the built server.
+
+- Every reply to 253,000 random commands on 1,265 sites was compared, to the character, with a model of
+  the whole board in Python, and none differed. That covers what the sets can accept, the figures and
+  forecasts in `status`, the events, the timetable and the controller's timers. The sites had 0 to 32
+  sets, and figures at both ends of their ranges. The model was written after reading the code, so it
+  could share a misreading of the rules.
+- An hour under the real clock. Callers who fell silent after a request, before any or mid-line were
+  closed at 3,600 s, and those who had spoken since were kept. The clock didn't drift, and memory stayed
+  at 3 MB. A nine-minute drill with three blackouts gave the same events and `status` under both clocks.
+- A full server, where the next caller got `err full` and its command wasn't run. A stop by SIGTERM,
+  SIGINT or SIGKILL with eight callers busy, and a restart on the same port.
+- On a site with 32 slowly ramping sets and 1,000 loads, 100 blackouts in one `advance` took 0.1 s. A
+  piped script of 150 hours took 11 s, and kept another caller waiting for under 0.1 s at a time.
+- The server's own replies sent back to it, and the openings of HTTP, TLS and SSH, which changed nothing.
+  A script whose caller hung up without reading still ran.
+- Site files reached through links and pipes, or with a byte order mark, CRLF, a repeated key or oddly
+  written numbers. Equipment with names such as `off`, `auto`, `-` and, for a load, `mains`.
+
+### For the owner to decide
+These follow README.md or NOTES.md, so they aren't counted as bugs. Each begins on a fresh server with
+site.json and the manual clock.
+
+4. **Should `seconds_left` say which loads it covers?** Send `demand hall-a 1001`. `status` goes from
+   `seconds_left=654.5` to `seconds_left=7200`, with `dropped count=0`, so the site looks eleven times
+   safer. In fact hall-a no longer fits on the inverter, and the two hours are for life-safety and
+   network alone. `mains off` then sheds the other six loads at once. Until then, nothing in `status`
+   shows how much the battery would carry.
+5. **Should the battery recharge while a shed load can't use the spare power?** Send `auto on`,
+   `book 600 20000`, `advance 660`, `demand car-chargers 400` and `advance 3600` twice. The chargers run
+   the battery down to its reserve, 39 kWh, and are shed at 2106. It then stays there, though the sets
+   have 320 kW to spare, since it "charges only while every load is on the bus". Now send `stop g1` and
+   `advance 3600`. cooling-b goes dark 154 seconds after the breakdown. Without the `demand` it lasts
+   1,600, and the 96 idle minutes would have all but refilled the battery. The reserve is kept, but the
+   least important load goes on costing those above it long after it was shed.
