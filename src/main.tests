@@ -1040,3 +1040,28 @@ test "a restart brings back the site file's figures" with scenarios {
 test "the README's surge goes as it's written" with scenarios {
   with_example_site(() => replay_readme("A surge"))
 }
+
+// ## Recharging beside a shed load
+
+test "a load that was shed doesn't keep the battery flat for the next breakdown" with scenarios {
+  with_example_site(() => {
+    order(["auto on", "book 600 20000", "advance 660", "demand car-chargers 400", "advance 1440"])
+    expect status_of("battery")
+      == "state=discharging kw=400 kwh=40 seconds_left=360 next_drop_seconds=6"
+
+    order(["advance 60"])
+    expect status_of("bus").ends_with(" kw=1280 accepts_kw=220")
+    expect status_of("battery") == "state=charging kw=100 kwh=40.833 seconds_left=133.6"
+
+    order(["advance 3600", "advance 2100"])
+    expect status_of("battery").contains(" kwh=199.166 ")
+    expect status_of("dropped") == "count=1 kw=400 names=car-chargers"
+
+    order(["stop g1", "advance 3600"])
+    expect ask("events 16") == [
+      "ok 2",
+      "event 17 seconds=9949.2 load offices supply=shed",
+      "event 18 seconds=10069.3 load cooling-b supply=shed",
+    ]
+  })
+}
