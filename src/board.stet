@@ -58,12 +58,10 @@ pub type Board {
   // It never spends a load's reserve on a more trivial one, or takes back a load that was shed.
   claim @loads.keeps_reserve(@battery)
   claim every method { @loads.supplied <= max(old @loads.supplied, @loads.on_bus) }
-  // **Charger.** It gets what's left once every load is on the bus, so the battery never charges
-  // while it carries a load or one is dark.
+  // **Charger.** It gets what the loads on the bus leave spare, unless the battery is carrying a
+  // load. It keeps none off the bus, since `is_bus_full` counts what it draws as free for them.
   claim charges_last(@mains, @generators, @loads, @battery, @charging_watts)
-  claim if @charging_watts > 0 {
-    @loads.battery_watts() == 0 and @loads.supplied == @loads.list.size
-  }
+  claim if @charging_watts > 0 { @loads.battery_watts() == 0 }
   // **Stores.** Only time changes the battery's energy, and only time or `refuel` a tank's fuel.
   claim every method { @battery.rating == old @battery.rating }
   claim every method except [tick] { @battery.energy == old @battery.energy }
@@ -204,7 +202,7 @@ spec fn charges_last(
   battery: Battery,
   watts: Int,
 ) -> Bool {
-  if loads.on_bus < loads.list.size { return watts == 0 }
+  if loads.battery_watts() > 0 { return watts == 0 }
   watts == battery.wanted_watts()
     or (mains is not :closed and loads.bus_watts() + watts >= generators.sum(set => set.limit()))
 }
