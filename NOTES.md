@@ -19,6 +19,9 @@ None.
 11. The controller never starts a set that's locked out.
 12. Every rule that holds for a caller holds for the controller and the timetable too.
 13. A load's figure changes only by a `demand` that names it.
+14. Power that the loads on the bus leave spare goes to the battery, up to its charger's rating, unless
+    it's full or is carrying a load.
+15. The charger never keeps a load off the bus, and no set gains more than its step at once.
 
 ## Other rules
 - Voltage isn't simulated, so being in step is a matter of speed and phase alone.
@@ -35,12 +38,12 @@ None.
 - When a source drops out, the sets that remain take only what they can accept. The other loads move
   to the battery or are shed, and come back in blocks.
 - Several loads come on together if they fit in one block. Each set can add its step, up to its
-  rating, and a load that's larger than they can add together waits for another set or the mains.
+  rating, and the charger gives up what it draws. A load that's larger than all of that together waits
+  for another set or the mains.
 - A load that doesn't fit keeps every load below it waiting too, even one that would fit.
 - A shed load comes back only on the bus, never on the battery.
 - The battery's reserve is also kept for the more important loads that are on the bus, even beyond
   what its inverter could carry. By default there's none, so a trivial load can empty the battery.
-- The battery charges only while every load is on the bus, with whatever power is left.
 - An engine stops when its tank is dry, and stays stopped after `refuel`.
 - A `sync` has no time limit and outlives its caller's connection. It's canceled if its engine stops
   or its mains is cut. Waiting breakers are tried in the order that they were asked for, and again from

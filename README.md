@@ -39,12 +39,12 @@ Connect with any client that sends lines, such as netcat. Here `>` marks what yo
     > status
     ok 8
     clock seconds=72
-    bus state=live hz=50.175 phase=-152.1 kw=1180 accepts_kw=20
+    bus state=live hz=50.175 phase=-152.1 kw=1200 accepts_kw=0
     mains state=off
-    generator g1 state=online kw=590 trim_hz=50.2 litres=997.612 fuel_seconds=22778.6
-    generator g2 state=online kw=590 trim_hz=50.15 litres=997.667 fuel_seconds=22779.9
+    generator g1 state=online kw=600 trim_hz=50.2 litres=997.578 fuel_seconds=22445.6
+    generator g2 state=online kw=600 trim_hz=50.15 litres=997.637 fuel_seconds=22446.9
     generator g3 state=stopped trim_hz=50.4 litres=500
-    battery state=idle kw=0 kwh=193.783 seconds_left=634.2
+    battery state=charging kw=20 kwh=194.054 seconds_left=635
     dropped count=1 kw=120 names=car-chargers
 
 To go back, send `mains on`, trim both sets to 50.05, send `sync mains`, and stop them once it has
@@ -158,7 +158,7 @@ and `full` (too many callers), and after an hour of silence.
 |-|-|
 | `phase` | Degrees ahead of the grid |
 | `slip_hz`, `angle` | How far an open source is ahead of the bus. Sources at one speed never drift into phase, so leave a little slip |
-| `accepts_kw` | The largest block that the generators on the bus could accept now |
+| `accepts_kw` | The largest block that the generators on the bus could accept now. A load can also have what the charger draws |
 | `fuel_seconds` | How long the tank lasts at the present load |
 | `seconds_left` | How long the battery lasts at its present draw, or if it has none, at what it would draw if the bus died now |
 | `next_drop_seconds` | How long until the battery sheds its next load |
@@ -172,7 +172,8 @@ Start from [site.json](site.json). It may have 32 generators and 1,000 loads.
 - **generators** each have a rating, `kw`, and a largest block, `step_kw`, which they regain evenly
   over five seconds. Their fuel use rises evenly from the idle figure to the full one.
 - **battery** carries what the bus can't, up to `inverter_kw`. It sheds a load rather than have less
-  than `reserve_seconds` left for the loads above that one.
+  than `reserve_seconds` left for the loads above that one. While it carries none, it recharges with
+  what the loads on the bus leave spare, up to `charger_kw`, even if others are shed.
 
 ## What's proved
 
@@ -205,10 +206,12 @@ types in src/board.stet and src/simulation.stet.
   tanks down sooner, so that the loads above it are shed earlier.
 - **Balance.** Without the mains, the generators give exactly what the bus draws. Beside it, they give
   as much of that as they can.
-- **The battery.** It never gives more than it holds or than its inverter allows. It charges only while
-  every load is on the bus, and then takes what's left, up to its charger's rating. Its energy changes
+- **The battery.** It never gives more than it holds or than its inverter allows. Its energy changes
   only as time passes, by exactly what it gives or takes. It never spends a load's reserve on a more
   trivial one, and never takes back a load that was shed.
+- **The charger.** It takes all that the sources can accept beyond the loads on the bus, up to its
+  rating, until the battery is full. It takes nothing while the battery carries a load. No load is off
+  the bus that the generators could accept in the charger's place.
 - **Fuel.** A tank gains only by `refuel`, and loses only as time passes, at the site file's rate for
   its load. No engine turns on an empty tank.
 - **The timetable.** Its bookings are in order, at most 100, and never overlap or touch. As time

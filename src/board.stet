@@ -551,11 +551,13 @@ fn dispatch(
   capacity = if mains is :closed { loads.total_watts() + battery.wanted_watts() } else { offered }
   loads.assign(capacity, battery)
 
-  // The charger comes after every load.
-  spare = if loads.on_bus == loads.list.size { capacity - loads.bus_watts() } else { 0 }
+  // The charger comes after every load. What it draws is part of the sets' limits, so a shed load
+  // that fits in its place has already come on.
+  load_watts = loads.bus_watts()
+  spare = if loads.on_bus == loads.supplied { capacity - load_watts } else { 0 }
   charging_watts = min(battery.wanted_watts(), spare)
 
-  share_out(min(loads.bus_watts() + charging_watts, offered), edit generators)
+  share_out(min(load_watts + charging_watts, offered), edit generators)
   charging_watts
 }
 

@@ -252,7 +252,8 @@ test "when a set runs dry, the other takes only what it can" with scenarios {
     start_both_sets()
     order(["close g1", "close g2", "advance 1200"])
     expect status_of("generator g2") == "state=stopped trim_hz=50 litres=0"
-    expect status_of("generator g1").starts_with("state=online kw=300 ")
+    expect status_of("generator g1").starts_with("state=online kw=350 ")
+    expect status_of("battery").starts_with("state=charging kw=50 ")
     expect supplies() == ["bus", "bus", "shed"]
   })
 }
@@ -356,10 +357,11 @@ test "the events tell of loads that were dropped and restored between two polls"
       "event 11 seconds=207.5 load hall supply=bus",
     ]
 
-    // It has burned 0.025 litres starting, 0.029 at 100 kW, and the rest at 90 litres an hour.
+    // It has burned 0.025 litres starting, 0.029 at 100 kW, 2.4 to refill the battery, and the rest
+    // at 90 litres an hour.
     order(["advance 3600", "advance 600"])
     expect ask("events 11")[1]
-      == "event 12 seconds=4205.4 generator g1 state=stopped reason=no_fuel"
+      == "event 12 seconds=4109.4 generator g1 state=stopped reason=no_fuel"
     expect ask("events -1") == ["err bad_number"]
   })
 }
@@ -1063,5 +1065,41 @@ test "a load that was shed doesn't keep the battery flat for the next breakdown"
       "event 17 seconds=9949.2 load offices supply=shed",
       "event 18 seconds=10069.3 load cooling-b supply=shed",
     ]
+  })
+}
+
+test "the charger takes what's spare, even if that's less than its rating" with scenarios {
+  with_example_site(() => {
+    replay_readme("A blackout")
+    expect each_sets("kw") == ["600", "600", ""]
+    expect status_of("bus").ends_with(" kw=1200 accepts_kw=0")
+    expect status_of("dropped") == "count=1 kw=120 names=car-chargers"
+    expect status_of("battery") == "state=charging kw=20 kwh=194.054 seconds_left=635"
+
+    order(["demand car-chargers 20"])
+    expect status_of("dropped") == "count=0 kw=0"
+    expect status_of("battery") == "state=idle kw=0 kwh=194.054 seconds_left=635"
+  })
+}
+
+test "the charger gives way to a shed load, to the kilowatt" with scenarios {
+  with_example_site(() => {
+    order(["auto on", "mains off", "advance 60"])
+    for kw in [7_000, 701] {
+      order(["demand hall-a {kw}"])
+      expect status_of("dropped").starts_with("count=6 ")
+      expect status_of("battery").starts_with("state=charging kw=100 ")
+      expect each_sets("kw") == ["80", "80", "40"]
+    }
+
+    // Each set gains just its step.
+    order(["demand hall-a 700"])
+    expect ask("loads")[3] == "load hall-a kw=700 supply=bus"
+    expect status_of("battery").starts_with("state=idle kw=0 ")
+    expect each_sets("kw") == ["320", "320", "160"]
+
+    order(["advance 60"])
+    expect each_sets("kw") == ["600", "600", "300"]
+    expect status_of("dropped") == "count=2 kw=200 names=offices,car-chargers"
   })
 }
