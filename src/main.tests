@@ -1103,3 +1103,20 @@ test "the charger gives way to a shed load, to the kilowatt" with scenarios {
     expect status_of("dropped") == "count=2 kw=200 names=offices,car-chargers"
   })
 }
+
+// ## Uncovered loads
+
+test "`status` warns of the loads that a rise pushes beyond the inverter" with scenarios {
+  with_example_site(() => {
+    expect status_of("battery")
+      == "state=idle kw=0 kwh=200 seconds_left=654.5 uncovered=2 uncovered_kw=200"
+    order(["demand hall-a 1000"])
+    expect status_of("battery").ends_with(" seconds_left=654.5 uncovered=5 uncovered_kw=900")
+    order(["demand hall-a 1001"])
+    expect status_of("battery").ends_with(" seconds_left=7200 uncovered=6 uncovered_kw=1901")
+
+    order(["mains off"])
+    expect status_of("battery").ends_with(" next_drop_seconds=7152 uncovered=0 uncovered_kw=0")
+    expect status_of("dropped").starts_with("count=6 kw=1901 ")
+  })
+}
