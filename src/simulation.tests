@@ -266,6 +266,42 @@ test "the battery drops its next load just when it said it would" (
   expect state.board.loads.supplied < supplied
 }
 
+fn Simulation.status_line(self, subject: Str) -> Text {
+  lines = reports.answer(self, :status).filter(line => line.starts_with("{subject} "))
+  expect lines.size == 1
+  lines[0]
+}
+
+// Cuts the mains and stops each set in turn, with no time passing.
+fn Simulation.without_the_bus(self, is_mains_first: Bool) -> Simulation {
+  stops: List<Step> = [:stop(:g1), :stop(:g2), :stop(:g3), :stop(:g4)]
+  @after([:auto(false)]).after(if is_mains_first { [:cut] + stops } else { stops + [:cut] })
+}
+
+test "`status` counts as uncovered just the loads that losing the bus then sheds" (
+  layout: Layout,
+  steps: List<Step>,
+  is_mains_first: Bool,
+) {
+  var state = each_site(layout)
+  for step in steps {
+    state.attempt(step)
+    dead = state.without_the_bus(is_mains_first)
+    expect dead.status_line("bus") == "bus state=dead"
+
+    var count = 0, kw = 0
+    for rank, load in state.board.loads.list {
+      if state.board.loads.supply(rank) is not :shed and dead.board.loads.supply(rank) is :shed {
+        count += 1
+        kw += load.kw
+      }
+    }
+
+    expect state.status_line("battery").ends_with(" uncovered={count} uncovered_kw={kw}")
+    expect dead.status_line("battery").ends_with(" uncovered=0 uncovered_kw=0")
+  }
+}
+
 test "two sets on the bus settle at shares that match their ratings" (steps: List<Step>) {
   // This brings them into step with each other under the site file's loads, whatever the steps did.
   joining: List<Step> = [
