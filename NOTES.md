@@ -22,6 +22,8 @@ None.
 14. Power that the loads on the bus leave spare goes to the battery, up to its charger's rating, unless
     it's full or is carrying a load.
 15. The charger never keeps a load off the bus, and no set gains more than its step at once.
+16. The loads that `status` counts as uncovered are just those that losing the bus would shed at that
+    moment.
 
 ## Other rules
 - Voltage isn't simulated, so being in step is a matter of speed and phase alone.

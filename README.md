@@ -44,7 +44,7 @@ Connect with any client that sends lines, such as netcat. Here `>` marks what yo
     generator g1 state=online kw=600 trim_hz=50.2 litres=997.578 fuel_seconds=22445.6
     generator g2 state=online kw=600 trim_hz=50.15 litres=997.637 fuel_seconds=22446.9
     generator g3 state=stopped trim_hz=50.4 litres=500
-    battery state=charging kw=20 kwh=194.054 seconds_left=635
+    battery state=charging kw=20 kwh=194.054 seconds_left=635 uncovered=1 uncovered_kw=80
     dropped count=1 kw=120 names=car-chargers
 
 To go back, send `mains on`, trim both sets to 50.05, send `sync mains`, and stop them once it has
@@ -160,8 +160,9 @@ and `full` (too many callers), and after an hour of silence.
 | `slip_hz`, `angle` | How far an open source is ahead of the bus. Sources at one speed never drift into phase, so leave a little slip |
 | `accepts_kw` | The largest block that the generators on the bus could accept now. A load can also have what the charger draws |
 | `fuel_seconds` | How long the tank lasts at the present load |
-| `seconds_left` | How long the battery lasts at its present draw, or if it has none, at what it would draw if the bus died now |
+| `seconds_left` | How long the battery lasts at its present draw, or if it has none, at what it would draw if the bus died now. It can rise because the battery would carry fewer loads, so read it with `uncovered` |
 | `next_drop_seconds` | How long until the battery sheds its next load |
+| `uncovered`, `uncovered_kw` | How many loads have power now, on the bus or on the battery, but would be shed at once if the bus died now, and what they draw together. The cause may be the inverter, the reserve or an empty battery. A load that's already shed isn't counted, so both are 0 while the bus is dead |
 
 ## The site file
 

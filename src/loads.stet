@@ -163,12 +163,27 @@ fn Loads.can_bridge(self, first: Size, last: Size, battery: Battery) -> Bool {
 
 // ## Forecasts
 
+// What would feed each load if the bus died now.
+fn Loads.without_bus(self, battery: Battery) -> Loads {
+  var outlook = copy self
+  outlook.assign(0, battery)
+  outlook
+}
+
+// The loads that have power now, but would be shed at once if the bus died.
+pub fn Loads.uncovered(self, battery: Battery) -> [Load] {
+  @list[@without_bus(battery).supplied..@supplied]
+}
+
 // How long the battery would last at its present draw. If it isn't carrying anything, this is for
 // the loads that it would take if the bus died now.
 pub fn Loads.ticks_of_battery(self, battery: Battery) -> Int {
-  var outlook = copy self
-  if @supplied == @on_bus { outlook.assign(0, battery) }
-  watts = outlook.battery_watts()
+  watts = if @supplied == @on_bus {
+    @without_bus(battery).battery_watts()
+  } else {
+    @battery_watts()
+  }
+
   if watts == 0 { 0 } else { battery.energy / watts }
 }
 

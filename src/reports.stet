@@ -104,6 +104,9 @@ fn battery_line(board: Board) -> Text {
     line.add(" next_drop_seconds={in_seconds(ticks)}")
   }
 
+  uncovered = board.loads.uncovered(battery)
+  line.add(" uncovered={uncovered.size}")
+  line.add(" uncovered_kw={in_thousands(uncovered.sum(load => load.watts()))}")
   line
 }
 

@@ -51,6 +51,7 @@ class Client:
 
 def run_blackout():
     operator = Client()
+    assert operator.status("battery")["uncovered"] == str(len(LOADS[31:]))
     operator.ask("mains off")
     assert operator.status("dropped")["names"] == ",".join(LOADS[31:])
 
@@ -113,6 +114,7 @@ def run_demand():
 
     demand_all(100_000)
     assert operator.status("mains")["kw"] == "100000000"
+    assert operator.status("battery")["uncovered_kw"] == "99900000"
     events = [event.split(maxsplit=3)[3] for event in operator.ask("events")]
     assert sorted(events) == [f"load {name} kw=100000\n" for name in LOADS]
 
