@@ -213,6 +213,8 @@ types in src/board.stet and src/simulation.stet.
 - **The charger.** It takes all that the sources can accept beyond the loads on the bus, up to its
   rating, until the battery is full. It takes nothing while the battery carries a load. No load is off
   the bus that the generators could accept in the charger's place.
+- **Uncovered loads.** When the bus loses its last source, the loads that are shed are just those that
+  were uncovered. If a tank has run dry, that goes by what its last tick left in the battery.
 - **Fuel.** A tank gains only by `refuel`, and loses only as time passes, at the site file's rate for
   its load. No engine turns on an empty tank.
 - **The timetable.** Its bookings are in order, at most 100, and never overlap or touch. As time
@@ -246,7 +248,9 @@ The rest is only tested:
 - The rest of the controller: that its trims do bring each waiting source into step, its two waits of 60
   seconds, the order of its actions, and which requests are refused as `automatic`. Also that it does
   no more than its rules say, and so never cancels the `sync` of a set that's needed.
-- The forecasts, the events, the real clock, and callers who act at the same time.
+- That `status` prints the uncovered loads' count and total, and that the same loads are shed when
+  several sources are lost one after another, with no time between.
+- The other forecasts, the events, the real clock, and callers who act at the same time.
 
 Generated sequences of commands run on a site with two sets, and on generated sites with four unlike
 ones. On the latter, the timetable and the controller are also compared with a model of an operator who

@@ -195,6 +195,28 @@ spec fn keeps_sources(before: Board, after: Board) -> Bool {
     }
 }
 
+// **Cover.** Losing the bus sheds just the loads that were uncovered. If a tank has run dry, that
+// goes by what its last tick left in the battery.
+spec fn sheds_the_uncovered(before: Board, after: Board) -> Bool {
+  if after.is_live() { return true }
+  uncovered = before.loads.uncovered(after.battery)
+  after.loads.supplied == before.loads.supplied - uncovered.size
+}
+
+// Every method but `set_demand` meets these conditions.
+proof fn dead_bus_sheds_the_uncovered(before: Board, after: Board) {
+  require after.loads.list == before.loads.list
+  require after.loads.is_beyond_battery(before.loads.supplied, after.battery)
+  require after.loads.supplied <= max(before.loads.supplied, after.loads.on_bus)
+  claim sheds_the_uncovered(before, after)
+
+  if not after.is_live() {
+    prove after.generators.sum(set => set.output) == 0
+    prove after.loads.on_bus == 0
+    loads.only_the_uncovered_are_shed(before.loads, after.loads, after.battery)
+  }
+}
+
 spec fn charges_last(
   mains: Mains,
   generators: [Generator],
@@ -315,6 +337,7 @@ pub fn Board.source_named(self, name: Str) -> Source {
 pub fn Board.cut_mains(edit self) {
   claim @mains is :off and switches_only(old self, self, :mains)
   claim if old @mains is :off { identical(self, old self) }
+  claim sheds_the_uncovered(old self, self) by { dead_bus_sheds_the_uncovered(old self, self) }
 
   if @mains is :off { return }
   @mains = :off
@@ -361,6 +384,7 @@ pub fn Board.open(edit self, source: Source) {
   claim not @is_closed(source) and switches_only(old self, self, source)
   claim @wave_of(source) == old @wave_of(source)
   claim if not old @is_closed(source) { identical(self, old self) }
+  claim sheds_the_uncovered(old self, self) by { dead_bus_sheds_the_uncovered(old self, self) }
 
   if not @is_closed(source) { return }
   match source {
@@ -395,6 +419,7 @@ pub fn Board.stop(edit self, index: Size) {
   require index < @generators.size
   claim @generators[index].engine is :stopped and switches_only(old self, self, :generator(index))
   claim if old @generators[index].engine is :stopped { identical(self, old self) }
+  claim sheds_the_uncovered(old self, self) by { dead_bus_sheds_the_uncovered(old self, self) }
 
   if @generators[index].engine is :stopped { return }
   @generators[index].stop()
@@ -461,6 +486,7 @@ pub fn Board.tick(edit self) {
   claim recovers_within(old @generators, @generators, ticks: 1)
   claim @battery.energy == old @battery.energy - old @loads.battery_watts() + old @charging_watts
   claim every i, set in @generators { generator.burns_for_a_tick((old @generators)[i], set) }
+  claim sheds_the_uncovered(old self, self) by { dead_bus_sheds_the_uncovered(old self, self) }
 
   // **Drift.** An open set follows its own trim, and a bus that's off the mains follows its sets'.
   claim every i, set in @generators { generator.turns_for_a_tick((old @generators)[i], set) }

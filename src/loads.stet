@@ -172,7 +172,36 @@ fn Loads.without_bus(self, battery: Battery) -> Loads {
 
 // The loads that have power now, but would be shed at once if the bus died.
 pub fn Loads.uncovered(self, battery: Battery) -> [Load] {
+  claim result.size <= @supplied and result == @list[@supplied - result.size..@supplied]
+
   @list[@without_bus(battery).supplied..@supplied]
+}
+
+// With nothing on the bus, there's just one way to keep the battery's limits and shed no load
+// needlessly.
+pub proof fn only_the_uncovered_are_shed(before: Loads, after: Loads, battery: Battery) {
+  require after.list == before.list and after.on_bus == 0 and after.supplied <= before.supplied
+  require after.battery_watts() <= battery.rating.inverter_kw * 1_000
+  require after.keeps_reserve(battery) and after.is_beyond_battery(before.supplied, battery)
+  claim after.supplied == before.supplied - before.uncovered(battery).size
+
+  outlook = before.without_bus(battery)
+  prove outlook.on_bus == 0
+  carries_no_more(outlook, after, before.supplied, battery)
+  carries_no_more(after, outlook, before.supplied, battery)
+}
+
+proof fn carries_no_more(safe: Loads, full: Loads, count: Size, battery: Battery) {
+  require safe.list == full.list and safe.on_bus == full.on_bus and safe.supplied <= count
+  require safe.battery_watts() <= battery.rating.inverter_kw * 1_000
+  require safe.keeps_reserve(battery) and full.is_beyond_battery(count, battery)
+  claim safe.supplied <= full.supplied
+
+  if safe.supplied > full.supplied {
+    last = safe.supplied - 1
+    prove full.watts_between(full.on_bus, last + 1) == safe.battery_watts()
+    prove full.watts_between(0, last) == safe.watts_between(0, last)
+  }
 }
 
 // How long the battery would last at its present draw. If it isn't carrying anything, this is for
