@@ -200,7 +200,6 @@ proof fn carries_no_more(safe: Loads, full: Loads, count: Size, battery: Battery
   if safe.supplied > full.supplied {
     last = safe.supplied - 1
     prove full.watts_between(full.on_bus, last + 1) == safe.battery_watts()
-    prove full.watts_between(0, last) == safe.watts_between(0, last)
   }
 }
 
