@@ -8,7 +8,9 @@ None.
 2. A generator is never handed more load than it can accept, whether a block is added, another
    source drops out or the load is shared anew.
 3. A load is never dark while a more trivial one has power.
-4. A load is never dropped while the bus or the battery could go on carrying it.
+4. A load is never dropped while the bus or the battery could go on carrying it, with one exception. A
+   load that leaves the bus, even for the battery, takes every load below it off the bus too. Those are
+   shed unless the battery can carry them as well.
 5. Power never comes from nowhere. The sources give exactly what the loads and the charger draw,
    and the battery never gives more than it holds.
 6. A refused command changes nothing.

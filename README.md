@@ -99,6 +99,9 @@ The controller acts after each command and tick, and does only what a caller cou
 - While it's on, `stop` is a breakdown, and locks that set out until a caller's `start` succeeds.
   `trim`, `close`, `sync` and `open` get `err automatic`.
 
+`auto off` leaves the trims as they are. A waiting set may then turn at just the bus's speed and never
+drift into phase, so if it shows `sync=waiting` with `slip_hz=0`, it needs a `trim` before it can close.
+
 ## A surge
 
 On a fresh server, a hall grows to more than the sets can carry, and the least important load makes way.
@@ -123,6 +126,44 @@ On a fresh server, a hall grows to more than the sets can carry, and the least i
 `demand` can be sent at any time, and takes none. The sets accept a rise only within their steps, as
 they do any block.
 
+## A mistyped demand
+
+A `demand` has its full effect, even if it's corrected at once. The loads that it shed come back only on
+the bus, each as one block, so one may now be too large a block for the sets. To bring it back, close the
+mains or another set, or lower its figure to `accepts_kw` plus whatever the charger draws. Then raise it
+again in stages, and give the sets five seconds to recover before each.
+
+On a fresh server, 8000 is sent for 800. The sets' steps come to 600 kW and the charger draws 100, so
+hall-a stays dark until it's lowered to 700.
+
+    > auto on
+    ok
+    > mains off
+    ok
+    > advance 60
+    ok
+    > demand hall-a 8000
+    ok
+    > demand hall-a 800
+    ok
+    > advance 60
+    ok
+    > demand hall-a 700
+    ok
+    > advance 5
+    ok
+    > demand hall-a 800
+    ok
+    > events 32
+    ok 7
+    event 33 seconds=60 load hall-a supply=shed
+    event 34 seconds=60 load hall-a kw=800
+    event 35 seconds=120 load hall-a kw=700
+    event 36 seconds=120 load hall-a supply=bus
+    event 37 seconds=121.7 load cooling-a supply=bus
+    event 38 seconds=124.2 load hall-b supply=bus
+    event 39 seconds=125 load hall-a kw=800
+
 ## The protocol
 
 A request is one line. The reply is `ok`, `err REASON`, or for a report `ok N` and then N lines. A
@@ -141,7 +182,7 @@ SOURCE is `mains` or a generator's name.
 | `advance SECONDS` | Skips ahead, by up to 3600 |
 | `book FROM TO` | Books a blackout, which acts as `mains off` at FROM and `mains on` at TO. They're the clock's seconds, to one place, up to 1,000,000,000. Up to 100 can be booked, and none may overlap or touch |
 | `unbook FROM` | Removes a booking, even one under way, and leaves the mains as it is |
-| `auto on`, `auto off` | Switches the controller. Switching it off leaves everything as it is |
+| `auto on`, `auto off` | Switches the controller. Switching it off leaves everything as it is, so a waiting set may then need a `trim` before it can close |
 | `status` | Reports the clock, the bus, each source, the battery and the dropped loads |
 | `loads` | Reports each load's figure, and whether it's on the `bus`, on the `battery` or `shed` |
 | `events [AFTER]` | Reports up to 1,000 changes after that event number, from the latest 10,000 |

@@ -1,5 +1,7 @@
 # Reviews
 
+The owner has settled questions 1 to 5 below. README.md and NOTES.md say what holds now.
+
 ## 2027-01-07, at 418bfb4
 
 **No bug was found.**

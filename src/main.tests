@@ -856,6 +856,15 @@ test "`auto off` leaves everything as it is, and then the controller does no mor
   })
 }
 
+test "a set that `auto off` leaves at the bus's speed waits until it's trimmed" with scenarios {
+  with_example_site(() => {
+    order(["auto on", "mains off", "auto off", "advance 3600"])
+    expect is_waiting("generator g2") and status_of("generator g2").contains(" slip_hz=0 ")
+    order(["trim g2 50.15", "advance 30"])
+    expect status_of("generator g2").starts_with("state=online ")
+  })
+}
+
 // ## Demand
 
 test "a new figure shows at once, and asking for it again adds no event" with scenarios {
@@ -1045,6 +1054,10 @@ test "a restart brings back the site file's figures" with scenarios {
 
 test "the README's surge goes as it's written" with scenarios {
   with_example_site(() => replay_readme("A surge"))
+}
+
+test "the README's mistyped demand goes as it's written" with scenarios {
+  with_example_site(() => replay_readme("A mistyped demand"))
 }
 
 // ## Recharging beside a shed load
