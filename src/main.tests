@@ -1,43 +1,15 @@
 // These tests run the real main on a simulated network and clock.
 import tasks
 import server/scenarios { checkpoint, send_sigterm, wait, write_bytes }
-import ./units
+import ./testing/caller {
+  advance_to, ask, auto_report, each_sets, events_after, is_waiting, order, status_of, supplies,
+}
+import ./testing/server { test_site, with_example_site, with_real_clock, with_site, with_test_site }
 
-const test_site: [u8] = embed "test_site.json"
-const example_site: [u8] = embed "../site.json"
 const readme: [u8] = embed "../README.md"
 
-// Time stands still in this server, except for `advance`.
-fn with_server(scenario: fn()) { with_flags(["--manual-clock"], test_site, scenario) }
-
-fn with_flags(flags: [Str], site_file: [u8], scenario: fn()) {
-  scenarios.run(
-    main,
-    settings: ["--listen", "127.0.0.1:8090", "--site", "site.json"] + flags,
-    files: [("site.json", site_file)],
-    scenario,
-  )
-}
-
-// Sends a command on the named connection, which stays open, and returns the reply's lines.
-fn ask(command: Str, connection: Str = "operator") -> List<Text> {
-  write_bytes(connection, "{command}\n", 1s).bytes().utf8_lossy().lines().map(line => "{line}")
-}
-
-// Sends commands that all have to be accepted.
-fn order(commands: [Str]) {
-  for command in commands { expect ask(command) == ["ok"] }
-}
-
-// Returns the rest of the line of `status` that begins with `subject`.
-fn status_of(subject: Str) -> Text {
-  lines = ask("status").filter(line => line.starts_with("{subject} "))
-  expect lines.size == 1
-  lines[0].trim_prefix("{subject} ")
-}
-
 test "a site begins on the mains, and lists its loads in priority order" with scenarios {
-  with_server(() => {
+  with_test_site(() => {
     expect status_of("mains") == "state=closed kw=450"
     expect status_of("dropped") == "count=0 kw=0"
     expect ask("loads") == [
@@ -50,7 +22,7 @@ test "a site begins on the mains, and lists its loads in priority order" with sc
 }
 
 test "a blackout trips the mains breaker, which stays open until it's closed" with scenarios {
-  with_server(() => {
+  with_test_site(() => {
     order(["mains off"])
     expect status_of("dropped") == "count=1 kw=150 names=office"
     expect ask("close mains") == ["err not_live"]
@@ -65,7 +37,7 @@ test "a blackout trips the mains breaker, which stays open until it's closed" wi
 }
 
 test "the battery bridges a blackout, and keeps its reserve for the core" with scenarios {
-  with_server(() => {
+  with_test_site(() => {
     expect status_of("battery")
       == "state=idle kw=0 kwh=10 seconds_left=120 uncovered=1 uncovered_kw=150"
     order(["mains off"])
@@ -87,7 +59,7 @@ test "the battery bridges a blackout, and keeps its reserve for the core" with s
 }
 
 test "the battery recharges from the bus, and stops when it's full" with scenarios {
-  with_server(() => {
+  with_test_site(() => {
     order(["mains off", "advance 60", "mains on", "close mains", "advance 180"])
     expect status_of("battery")
       == "state=charging kw=50 kwh=7.5 seconds_left=90 uncovered=1 uncovered_kw=150"
@@ -100,19 +72,16 @@ test "the battery recharges from the bus, and stops when it's full" with scenari
 }
 
 test "the battery doesn't charge while it carries a load, even with power to spare" with scenarios {
-  with_flags(
-    ["--manual-clock"],
-    test_site.replace(`"inverter_kw": 300`, `"inverter_kw": 450`),
-    () => {
-      order(["mains off", "start g1", "advance 5", "close g1", "advance 10"])
-      expect supplies() == ["bus", "bus", "battery"]
-      expect status_of("bus").ends_with(" kw=300 accepts_kw=100")
-    },
-  )
+  large_inverter_site = test_site.replace(`"inverter_kw": 300`, `"inverter_kw": 450`)
+  with_site(large_inverter_site, () => {
+    order(["mains off", "start g1", "advance 5", "close g1", "advance 10"])
+    expect supplies() == ["bus", "bus", "battery"]
+    expect status_of("bus").ends_with(" kw=300 accepts_kw=100")
+  })
 }
 
 test "an engine starts, drifts, follows its trim and burns fuel" with scenarios {
-  with_server(() => {
+  with_test_site(() => {
     order(["start g2", "advance 4"])
     expect status_of("generator g2")
       == "state=starting ready_seconds=6 trim_hz=50.5 litres=9.99 fuel_seconds=3996"
@@ -130,7 +99,7 @@ test "an engine starts, drifts, follows its trim and burns fuel" with scenarios 
 }
 
 test "a trim has to be within the governor's range" with scenarios {
-  with_server(() => {
+  with_test_site(() => {
     order(["trim g1 48", "trim g1 52"])
     for hertz in ["47.999", "52.001", "-50", "50.0001", "fast"] {
       expect ask("trim g1 {hertz}") == ["err bad_number"]
@@ -141,7 +110,7 @@ test "a trim has to be within the governor's range" with scenarios {
 }
 
 test "a generator joins a live bus only once its speed and phase match" with scenarios {
-  with_server(() => {
+  with_test_site(() => {
     order(["start g2", "advance 9.9"])
     expect ask("close g2") == ["err not_live"]
     order(["advance 1.1"])
@@ -161,7 +130,7 @@ test "a generator joins a live bus only once its speed and phase match" with sce
 }
 
 test "the mains can't come back onto a bus that has drifted" with scenarios {
-  with_server(() => {
+  with_test_site(() => {
     order(["mains off", "start g1", "advance 5", "close g1", "mains on"])
     expect status_of("mains") == "state=open slip_hz=0 angle=-180"
     expect ask("close mains") == ["err phase_mismatch"]
@@ -174,7 +143,7 @@ test "the mains can't come back onto a bus that has drifted" with scenarios {
 }
 
 test "a set that leaves the bus keeps the bus's speed and phase" with scenarios {
-  with_server(() => {
+  with_test_site(() => {
     order([
       "mains off", "trim g1 50.2", "start g1", "advance 5", "close g1", "advance 1", "open g1",
     ])
@@ -185,7 +154,7 @@ test "a set that leaves the bus keeps the bus's speed and phase" with scenarios 
 }
 
 test "sets on the bus turn at their average trim, weighted by size" with scenarios {
-  with_server(() => {
+  with_test_site(() => {
     order(["mains off", "trim g2 50", "start g1", "start g2", "advance 10", "close g1", "close g2"])
     order(["trim g2 50.6", "advance 5"])
     expect status_of("bus").starts_with("state=live hz=50.2 ")
@@ -193,15 +162,11 @@ test "sets on the bus turn at their average trim, weighted by size" with scenari
 }
 
 test "of two callers who race for a dead bus, only one gets it" with scenarios {
-  with_server(() => {
+  with_test_site(() => {
     order(["mains off", "start g1", "start g2", "advance 10"])
     replies = simulate(only: [], () => tasks.map(["g1", "g2"], name => ask("close {name}", name)))
     expect replies.sorted() == [["err speed_mismatch"], ["ok"]]
   })
-}
-
-fn supplies() -> List<Text> {
-  ask("loads")[1..].map(line => "{line.cut_last('=').1 else ""}")
 }
 
 // Leaves both sets running in step with each other, in a blackout, with their breakers open.
@@ -210,7 +175,7 @@ fn start_both_sets() {
 }
 
 test "a generator takes the loads in blocks, as it recovers from each" with scenarios {
-  with_server(() => {
+  with_test_site(() => {
     start_both_sets()
     order(["close g1"])
     expect supplies() == ["bus", "battery", "shed"]
@@ -229,7 +194,7 @@ test "a generator takes the loads in blocks, as it recovers from each" with scen
 }
 
 test "a block that's too large waits, and so do the smaller ones below it" with scenarios {
-  with_server(() => {
+  with_test_site(() => {
     start_both_sets()
     order(["close g2", "advance 60"])
     expect supplies() == ["bus", "battery", "shed"]
@@ -237,7 +202,7 @@ test "a block that's too large waits, and so do the smaller ones below it" with 
 }
 
 test "two sets share the load by their ratings" with scenarios {
-  with_server(() => {
+  with_test_site(() => {
     start_both_sets()
     order(["close g2", "close g1"])
     expect status_of("generator g1").starts_with("state=online kw=200 ")
@@ -251,7 +216,7 @@ test "two sets share the load by their ratings" with scenarios {
 }
 
 test "when a set runs dry, the other takes only what it can" with scenarios {
-  with_server(() => {
+  with_test_site(() => {
     start_both_sets()
     order(["close g1", "close g2", "advance 1200"])
     expect status_of("generator g2") == "state=stopped trim_hz=50 litres=0"
@@ -262,7 +227,7 @@ test "when a set runs dry, the other takes only what it can" with scenarios {
 }
 
 test "a blackout doesn't dump the site on a set that has only just joined" with scenarios {
-  with_server(() => {
+  with_test_site(() => {
     order(["trim g1 50.1", "start g1", "advance 10", "close g1"])
     expect status_of("mains") == "state=closed kw=250"
     order(["mains off"])
@@ -272,7 +237,7 @@ test "a blackout doesn't dump the site on a set that has only just joined" with 
 }
 
 test "sets that join ahead of a blackout carry the site through it" with scenarios {
-  with_server(() => {
+  with_test_site(() => {
     order(["trim g1 50.1", "trim g2 50.1", "start g1", "start g2", "advance 10", "close g1"])
     order(["advance 5", "close g2", "advance 10"])
     expect status_of("mains") == "state=closed kw=0"
@@ -282,7 +247,7 @@ test "sets that join ahead of a blackout carry the site through it" with scenari
 }
 
 test "`sync` closes a breaker at the first tick that it's in step" with scenarios {
-  with_server(() => {
+  with_test_site(() => {
     order(["trim g1 50.1", "start g1", "sync g1", "advance 9.7"])
     expect status_of("generator g1").contains(" angle=-10.8 ")
     expect status_of("generator g1").ends_with(" sync=waiting")
@@ -293,14 +258,14 @@ test "`sync` closes a breaker at the first tick that it's in step" with scenario
 }
 
 test "`sync` waits for as long as the speeds differ" with scenarios {
-  with_server(() => {
+  with_test_site(() => {
     order(["start g2", "sync g2", "advance 600"])
     expect status_of("generator g2").ends_with(" sync=waiting")
   })
 }
 
 test "of two waiting breakers, only the first to ask gets a dead bus" with scenarios {
-  with_server(() => {
+  with_test_site(() => {
     order(["start g1", "start g2", "sync g2", "sync g1", "advance 10", "mains off"])
     expect status_of("generator g2").starts_with("state=online ")
     expect status_of("generator g1").ends_with(" sync=waiting")
@@ -309,7 +274,7 @@ test "of two waiting breakers, only the first to ask gets a dead bus" with scena
 
 test "a waiting breaker closes as soon as the mains pulls the bus into step with it"
     with scenarios {
-  with_server(() => {
+  with_test_site(() => {
     order(["mains off", "trim g1 50.1", "trim g2 49.95", "start g2", "advance 10"])
     order(["start g1", "advance 5", "close g1", "mains on"])
 
@@ -322,7 +287,7 @@ test "a waiting breaker closes as soon as the mains pulls the bus into step with
 }
 
 test "opening a breaker or losing its source cancels a `sync`" with scenarios {
-  with_server(() => {
+  with_test_site(() => {
     expect ask("sync g1") == ["err not_live"]
     order(["trim g1 50.1", "start g1", "sync g1", each("open g1", "stop g1")])
     order(["start g1", "advance 60"])
@@ -336,14 +301,14 @@ test "opening a breaker or losing its source cancels a `sync`" with scenarios {
 }
 
 test "opening one breaker doesn't cancel another's `sync`" with scenarios {
-  with_server(() => {
+  with_test_site(() => {
     order(["start g1", "start g2", "sync g1", "sync g2", "open g1"])
     expect status_of("generator g2").ends_with(" sync=waiting")
   })
 }
 
 test "the events tell of loads that were dropped and restored between two polls" with scenarios {
-  with_server(() => {
+  with_test_site(() => {
     order(["mains off", "advance 200", "start g1", "sync g1", "advance 60"])
     expect ask("events") == [
       "ok 11",
@@ -370,7 +335,7 @@ test "the events tell of loads that were dropped and restored between two polls"
 }
 
 test "the events tell of the mains' return, and of loads coming back from the top" with scenarios {
-  with_server(() => {
+  with_test_site(() => {
     order(["mains off", "mains on", "close mains"])
     expect ask("events 4") == [
       "ok 5",
@@ -384,7 +349,7 @@ test "the events tell of the mains' return, and of loads coming back from the to
 }
 
 test "without --manual-clock, time passes by itself, and `advance` skips ahead" with scenarios {
-  with_flags([], test_site, () => {
+  with_real_clock(test_site, () => {
     order(["start g1"])
     wait(4500ms)
     expect status_of("generator g1").starts_with("state=starting ")
@@ -402,7 +367,7 @@ test "without --manual-clock, time passes by itself, and `advance` skips ahead" 
 }
 
 test "time only goes forward, by whole ticks, and an hour at most" with scenarios {
-  with_server(() => {
+  with_test_site(() => {
     for seconds in ["-1", "0.05", "3600.1", "soon", "99999999999999999999"] {
       expect ask("advance {seconds}") == ["err bad_number"]
     }
@@ -412,7 +377,7 @@ test "time only goes forward, by whole ticks, and an hour at most" with scenario
 }
 
 test "opening the mains breaker doesn't end a blackout" with scenarios {
-  with_server(() => {
+  with_test_site(() => {
     order(["open mains"])
     expect status_of("bus") == "state=dead"
     order(["mains off", "open mains"])
@@ -438,7 +403,7 @@ test "the README's booked blackout goes as it's written" with scenarios {
 }
 
 test "the README's blackout goes as it's written, and so does the way back" with scenarios {
-  with_flags(["--manual-clock"], example_site, () => {
+  with_example_site(() => {
     replay_readme("A blackout")
     order(["mains on", "trim g1 50.05", "trim g2 50.05", "sync mains", "advance 30"])
     order(["stop g1", "stop g2"])
@@ -447,7 +412,7 @@ test "the README's blackout goes as it's written, and so does the way back" with
 }
 
 test "a misused command is refused, and anything else closes the connection" with scenarios {
-  with_server(() => {
+  with_test_site(() => {
     expect ask("loads now") == ["err usage"]
     for name in ["windmill", "g", "g11", "G1", "main"] {
       expect ask("close {name}") == ["err no_such_source"]
@@ -467,7 +432,7 @@ test "a misused command is refused, and anything else closes the connection" wit
 }
 
 test "a connection is closed after an hour of silence, and no sooner" with scenarios {
-  with_server(() => {
+  with_test_site(() => {
     expect ask("loads")[0] == "ok 3"
     wait(59m)
     expect ask("loads")[0] == "ok 3"
@@ -477,7 +442,7 @@ test "a connection is closed after an hour of silence, and no sooner" with scena
 }
 
 test "a shutdown doesn't wait for an idle client, or for the clock" with scenarios {
-  with_flags([], test_site, () => {
+  with_real_clock(test_site, () => {
     expect ask("loads")[0] == "ok 3"
     since = checkpoint()
     send_sigterm()
@@ -487,25 +452,6 @@ test "a shutdown doesn't wait for an idle client, or for the clock" with scenari
 }
 
 // ## The timetable
-
-fn with_example_site(scenario: fn()) { with_flags(["--manual-clock"], example_site, scenario) }
-
-fn ticks_of(seconds: Str) -> Int { units.read_seconds(seconds) else panic("it's a number") }
-
-fn advance_to(seconds: Str) {
-  var left = ticks_of(seconds) - ticks_of(status_of("clock").trim_prefix("seconds="))
-  expect left >= 0
-  while left > 0 {
-    ticks = min(left, units.ticks_per_hour)
-    order(["advance {units.in_seconds(ticks)}"])
-    left -= ticks
-  }
-}
-
-// Each event after this one, as its time in seconds and then what happened.
-fn events_after(id: Int) -> List<Text> {
-  ask("events {id}")[1..].map(line => "{line.cut('=').1 else ""}")
-}
 
 test "the timetable alone cuts and restores the mains, and does no more" with scenarios {
   with_example_site(() => {
@@ -533,7 +479,7 @@ test "the timetable alone cuts and restores the mains, and does no more" with sc
 }
 
 test "a booking acts midway through an `advance`, and only at its two ends" with scenarios {
-  with_server(() => {
+  with_test_site(() => {
     order(["book 0.1 0.2", "book 10.5 60", "advance 20", "mains on", "close mains", "advance 39.9"])
     expect ask("timetable") == ["ok 1", "blackout from=10.5 to=60"]
     order(["advance 10"])
@@ -548,7 +494,7 @@ test "a booking acts midway through an `advance`, and only at its two ends" with
 }
 
 test "a booking acts before a breaker that would have closed in its tick" with scenarios {
-  with_server(() => {
+  with_test_site(() => {
     order(["open mains", "trim g1 50.1", "start g1", "sync g1", "advance 5", "sync mains"])
     from = each("9.8", "9.9")
     order(["book {from} 10", "advance 60"])
@@ -558,7 +504,7 @@ test "a booking acts before a breaker that would have closed in its tick" with s
 }
 
 test "`book` checks its numbers, then for an overlap, and then for room" with scenarios {
-  with_server(() => {
+  with_test_site(() => {
     order(["advance 5", "book 999999999.9 1000000000"])
     for n in reverse 1..100 { order(["book {n * 10} {n * 10 + 5}"]) }
     for times in ["5 12", "-1 12", "12 11", "12 1000000000.1", "11.05 12", "11 soon"] {
@@ -581,7 +527,7 @@ test "`book` checks its numbers, then for an overlap, and then for room" with sc
 }
 
 test "`unbook` removes just the blackout that begins then" with scenarios {
-  with_server(() => {
+  with_test_site(() => {
     order(["book 10 20", "book 30 40", "book 50 60", "unbook 30.0"])
     for from in ["10.1", "20", "-10"] { expect ask("unbook {from}") == ["err no_such_booking"] }
     expect ask("unbook soon") == ["err bad_number"]
@@ -591,14 +537,6 @@ test "`unbook` removes just the blackout that begins then" with scenarios {
 }
 
 // ## The controller
-
-fn auto_report() -> Text {
-  reply = ask("auto")
-  expect reply.size == 2 and reply[0] == "ok 1"
-  reply[1]
-}
-
-fn is_waiting(subject: Str) -> Bool { status_of(subject).ends_with(" sync=waiting") }
 
 test "the controller takes over the breakers and the trims, and gives them back" with scenarios {
   with_example_site(() => {
@@ -629,7 +567,7 @@ test "the controller takes over the breakers and the trims, and gives them back"
 
 test "the mains' 60 seconds count while the controller is off, and from the clock's 0"
     with scenarios {
-  with_server(() => {
+  with_test_site(() => {
     order(["trim g1 50.1", "trim g2 50.1", "start g1", "start g2", "sync g1", "sync g2"])
     order(["advance 30", "open mains"])
     has_dipped = each(false, true)
@@ -644,7 +582,7 @@ test "the mains' 60 seconds count while the controller is off, and from the cloc
 }
 
 test "the sets are needed for a blackout that's near, but not for one under way" with scenarios {
-  with_server(() => {
+  with_test_site(() => {
     order(["book 1 200", "book 250 300", "advance 1", "mains on", "auto on"])
     advance_to("129.9")
     expect auto_report() == "auto state=standby"
@@ -656,17 +594,10 @@ test "the sets are needed for a blackout that's near, but not for one under way"
 }
 
 test "`help` lists the timetable's requests and the controller's" with scenarios {
-  with_server(() => {
+  with_test_site(() => {
     expect ask("help").last_items(4)
       == ["book FROM TO", "unbook FROM", "timetable", "auto [on|off]"]
   })
-}
-
-// This field of each set's line in `status`.
-fn each_sets(field: Str) -> List<Text> {
-  ask("status")
-    .filter(line => line.starts_with("generator "))
-    .map(line => "{(line.cut_text(" {field}=").1 else "").cut(' ').0}")
 }
 
 test "the controller carries the site through a booked blackout" with scenarios {
@@ -799,7 +730,7 @@ test "an engine's 60 seconds have to be unbroken" with scenarios {
 
 test "an unneeded engine is stopped even if it's still starting" with scenarios {
   slow_site = test_site.replace(`"start_seconds": 5`, `"start_seconds": 90`)
-  with_flags(["--manual-clock"], slow_site, () => {
+  with_site(slow_site, () => {
     order(["auto on", "start g1", "advance 100"])
     expect events_after(0) == ["0 generator g1 state=starting", "60 generator g1 state=stopped"]
   })
@@ -833,7 +764,7 @@ test "`stop` locks out even a stopped set, but only with the controller on" with
 }
 
 test "a `start` that's refused doesn't unlock a set" with scenarios {
-  with_server(() => {
+  with_test_site(() => {
     order(["auto on", "mains off", "advance 1200", "stop g2"])
     expect ask("start g2") == ["err no_fuel"]
     order(["refuel g2"])
@@ -952,7 +883,7 @@ fn carry_light_loads() {
 }
 
 test "rises share one step, and the least important load makes way for the rest" with scenarios {
-  with_server(() => {
+  with_test_site(() => {
     carry_light_loads()
     seen = events_after(0).size
     order(["demand hall 120", "demand core 120"])
@@ -972,7 +903,7 @@ test "rises share one step, and the least important load makes way for the rest"
 }
 
 test "a load that rises off the bus has to come back as one block" with scenarios {
-  with_server(() => {
+  with_test_site(() => {
     carry_light_loads()
     order(["demand hall 241", "advance 10", "demand hall 201", "advance 10"])
     expect supplies() == ["bus", "battery", "battery"]
@@ -982,7 +913,7 @@ test "a load that rises off the bus has to come back as one block" with scenario
 }
 
 test "the charger gives way to a rise before any load does" with scenarios {
-  with_server(() => {
+  with_test_site(() => {
     order(["mains off", "advance 60", "start g1", "sync g1", "demand office 50", "advance 30"])
     expect status_of("battery").starts_with("state=charging kw=50 ")
     order(["demand hall 240"])
@@ -993,7 +924,7 @@ test "the charger gives way to a rise before any load does" with scenarios {
 
 test "a rise beyond the inverter sheds from the bottom, and a fall doesn't undo that"
     with scenarios {
-  with_server(() => {
+  with_test_site(() => {
     order(["mains off", "demand core 101", "demand core 100"])
     expect events_after(4)
       == ["0 load core kw=101", "0 load hall supply=shed", "0 load core kw=100"]
@@ -1003,7 +934,7 @@ test "a rise beyond the inverter sheds from the bottom, and a fall doesn't undo 
 }
 
 test "a rise on the bus raises the battery's reserve" with scenarios {
-  with_server(() => {
+  with_test_site(() => {
     order(["demand office 250", "trim g1 50.1", "start g1", "sync g1", "advance 20", "mains off"])
     expect status_of("battery")
       == "state=discharging kw=250 kwh=10 seconds_left=144 next_drop_seconds=72 uncovered=1 uncovered_kw=250"
@@ -1030,7 +961,7 @@ test "the controller calls the mains back early when a rise takes a load off the
 }
 
 test "callers who ask for one figure at the same time add one event" with scenarios {
-  with_server(() => {
+  with_test_site(() => {
     callers: List<(Text, Text)> = [("a", "hall"), ("b", "hall"), ("c", "core")]
     replies = simulate(
       only: [],
@@ -1043,7 +974,7 @@ test "callers who ask for one figure at the same time add one event" with scenar
 }
 
 test "a restart brings back the site file's figures" with scenarios {
-  with_server(() => {
+  with_test_site(() => {
     before = ask("loads")
     order(["demand hall 70"])
     send_sigterm()
@@ -1154,7 +1085,7 @@ test "a battery that's nearly flat leaves loads uncovered for its reserve" with 
 
 test "an empty battery leaves every load uncovered, even with no reserve" with scenarios {
   unreserved_site = test_site.replace(`"reserve_seconds": 60`, `"reserve_seconds": 0`)
-  with_flags(["--manual-clock"], unreserved_site, () => {
+  with_site(unreserved_site, () => {
     order(["mains off", "advance 120", "mains on", "close mains"])
     expect status_of("battery")
       == "state=charging kw=50 kwh=0 seconds_left=0 uncovered=3 uncovered_kw=450"
