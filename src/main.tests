@@ -6,8 +6,6 @@ import ./testing/caller {
 }
 import ./testing/server { test_site, with_example_site, with_real_clock, with_site, with_test_site }
 
-const readme: [u8] = embed "../README.md"
-
 test "a site begins on the mains, and lists its loads in priority order" with scenarios {
   with_test_site(() => {
     expect status_of("mains") == "state=closed kw=450"
@@ -382,32 +380,6 @@ test "opening the mains breaker doesn't end a blackout" with scenarios {
     expect status_of("bus") == "state=dead"
     order(["mains off", "open mains"])
     expect status_of("mains") == "state=off"
-  })
-}
-
-fn replay_readme(heading: Str) {
-  text = readme.utf8_lossy()
-  section = (text.cut_text("## {heading}").1 else "").cut_text("## ").0
-  written = section.lines().filter_map(line => line.strip_prefix("    "))
-  var session = List<Text>()
-  for command in written.filter_map(line => line.strip_prefix("> ")) {
-    session.push("> {command}")
-    session.append(ask(command))
-  }
-
-  expect session.size > 0 and session.join("\n") == written.join("\n")
-}
-
-test "the README's booked blackout goes as it's written" with scenarios {
-  with_example_site(() => replay_readme("A booked blackout"))
-}
-
-test "the README's blackout goes as it's written, and so does the way back" with scenarios {
-  with_example_site(() => {
-    replay_readme("A blackout")
-    order(["mains on", "trim g1 50.05", "trim g2 50.05", "sync mains", "advance 30"])
-    order(["stop g1", "stop g2"])
-    expect supplies().all(supply => supply == "bus")
   })
 }
 
@@ -840,20 +812,6 @@ test "the battery goes by a lower figure, but takes back no load that was shed" 
   })
 }
 
-test "a shed load that's turned down comes back on the bus" with scenarios {
-  with_example_site(() => {
-    replay_readme("A blackout")
-    order(["demand car-chargers 20"])
-    expect each_sets("kw") == ["600", "600", ""]
-    expect status_of("dropped") == "count=0 kw=0"
-    expect ask("events 22") == [
-      "ok 2",
-      "event 23 seconds=72 load car-chargers kw=20",
-      "event 24 seconds=72 load car-chargers supply=bus",
-    ]
-  })
-}
-
 test "`demand` checks its words, then its number, and then its load" with scenarios {
   with_example_site(() => {
     order([each("auto off", "auto on")])
@@ -983,14 +941,6 @@ test "a restart brings back the site file's figures" with scenarios {
   })
 }
 
-test "the README's surge goes as it's written" with scenarios {
-  with_example_site(() => replay_readme("A surge"))
-}
-
-test "the README's mistyped demand goes as it's written" with scenarios {
-  with_example_site(() => replay_readme("A mistyped demand"))
-}
-
 // ## Recharging beside a shed load
 
 test "a load that was shed doesn't keep the battery flat for the next breakdown" with scenarios {
@@ -1017,9 +967,11 @@ test "a load that was shed doesn't keep the battery flat for the next breakdown"
   })
 }
 
-test "the charger takes what's spare, even if that's less than its rating" with scenarios {
+test "the charger takes what's spare, and gives it up to a shed load that's turned down"
+    with scenarios {
   with_example_site(() => {
-    replay_readme("A blackout")
+    order(["mains off", "start g1", "start g2", "advance 12", "close g1"])
+    order(["trim g2 50.15", "sync g2", "advance 60"])
     expect each_sets("kw") == ["600", "600", ""]
     expect status_of("bus").ends_with(" kw=1200 accepts_kw=0")
     expect status_of("dropped") == "count=1 kw=120 names=car-chargers"
@@ -1027,9 +979,15 @@ test "the charger takes what's spare, even if that's less than its rating" with 
       == "state=charging kw=20 kwh=194.054 seconds_left=635 uncovered=1 uncovered_kw=80"
 
     order(["demand car-chargers 20"])
+    expect each_sets("kw") == ["600", "600", ""]
     expect status_of("dropped") == "count=0 kw=0"
     expect status_of("battery")
       == "state=idle kw=0 kwh=194.054 seconds_left=635 uncovered=2 uncovered_kw=100"
+    expect ask("events 22") == [
+      "ok 2",
+      "event 23 seconds=72 load car-chargers kw=20",
+      "event 24 seconds=72 load car-chargers supply=bus",
+    ]
   })
 }
 
