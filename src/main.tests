@@ -2,7 +2,7 @@
 // scenarios/, with a file for each subject. All of these run the real main.
 import server/scenarios { checkpoint, send_sigterm, wait, write_bytes }
 import ./testing/caller { ask, order, status_of }
-import ./testing/server { test_site, with_real_clock, with_test_site }
+import ./testing/server { test_site, with_example_site, with_real_clock, with_test_site }
 
 // ## Requests
 
@@ -23,6 +23,23 @@ test "a misused command is refused, and anything else closes the connection" wit
 
     long = write_bytes("other", "{"x".repeat(300)}\nloads\n", 1s)
     expect long.bytes() == "err too_long\n" and long.is_closed()
+  })
+}
+
+test "a line may have any spacing and 256 bytes, but it needs a word and an ending" with scenarios {
+  with_example_site(() => {
+    order(["  demand \t hall-a   310 \r"])
+    expect ask("status".pad_end(256))[0] == "ok 8"
+    long = write_bytes("operator", "{"status".pad_end(257)}\n", 1s)
+    expect long.bytes() == "err too_long\n" and long.is_closed()
+
+    expect write_bytes("second", "mains off", 1s).bytes().is_empty()
+    scenarios.close("second")
+    wait(1s)
+    expect ask("status", "third").has("mains state=closed kw=1310")
+
+    blank = write_bytes("third", "\n", 1s)
+    expect blank.bytes() == "err unknown_command\n" and blank.is_closed()
   })
 }
 

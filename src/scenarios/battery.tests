@@ -77,6 +77,18 @@ test "the battery recharges from the bus, and stops when it's full" with scenari
   })
 }
 
+test "the charger runs until the tick that fills the battery" with scenarios {
+  with_example_site(() => {
+    order(["demand hall-a 250", "mains off", "advance 0.1", "mains on", "close mains", "advance 1"])
+    expect status_of("battery").starts_with("state=charging kw=50 kwh=199.998 ")
+    expect status_of("mains") == "state=closed kw=1300"
+
+    order(["advance 0.1"])
+    expect status_of("battery").starts_with("state=idle kw=0 kwh=200 ")
+    expect status_of("mains") == "state=closed kw=1250"
+  })
+}
+
 test "the battery doesn't charge while it carries a load, even with power to spare" with scenarios {
   large_inverter_site = test_site.replace(`"inverter_kw": 300`, `"inverter_kw": 450`)
   with_site(large_inverter_site, () => {
@@ -163,6 +175,20 @@ test "the charger gives way to a shed load, to the kilowatt" with scenarios {
     order(["advance 60"])
     expect each_sets("kw") == ["600", "600", "300"]
     expect status_of("dropped") == "count=2 kw=200 names=offices,car-chargers"
+  })
+}
+
+test "a full battery has no charger to give way" with scenarios {
+  with_example_site(() => {
+    order(["auto on", "mains off", "advance 60", "demand hall-a 7000", "advance 600"])
+    expect status_of("battery").starts_with("state=idle kw=0 kwh=200 ")
+    expect status_of("bus").ends_with(" kw=100 accepts_kw=600")
+
+    order(["demand hall-a 601"])
+    expect status_of("dropped").starts_with("count=6 ")
+    order(["demand hall-a 600"])
+    expect status_of("dropped").starts_with("count=5 ")
+    expect each_sets("kw") == ["280", "280", "140"]
   })
 }
 

@@ -3,7 +3,7 @@ import server/scenarios
 import ../testing/caller {
   advance_to, ask, auto_report, each_sets, events_after, is_waiting, order, status_of, supplies,
 }
-import ../testing/server { test_site, with_example_site, with_site, with_test_site }
+import ../testing/server { example_site, test_site, with_example_site, with_site, with_test_site }
 
 // ## Switching it on and off
 
@@ -211,6 +211,22 @@ test "the controller calls the mains back early when a rise takes a load off the
     order(["advance 20"])
     expect status_of("mains").starts_with("state=closed ")
     expect supplies().all(supply => supply == "bus")
+  })
+}
+
+test "on a site with no generators, the battery waits for the mains" with scenarios {
+  after_generators = example_site.cut_bytes("],").1 else panic("the generators come first")
+  with_site(concat([`{ "generators": [],`, after_generators]), () => {
+    order(["auto on", "mains off", "advance 30"])
+    expect auto_report() == "auto state=active"
+    expect ask("status")[0] == "ok 5"
+    expect status_of("bus") == "state=dead"
+    expect status_of("dropped") == "count=2 kw=200 names=offices,car-chargers"
+
+    order(["mains on"])
+    expect status_of("mains") == "state=closed kw=1400"
+    expect status_of("dropped") == "count=0 kw=0"
+    expect auto_report() == "auto state=standby"
   })
 }
 

@@ -2,7 +2,7 @@
 import tasks
 import server/scenarios { send_sigterm }
 import ../testing/caller { ask, each_sets, events_after, order, status_of, supplies }
-import ../testing/server { with_example_site, with_test_site }
+import ../testing/server { example_site, with_example_site, with_site, with_test_site }
 
 // Leaves g1 alone on the bus at 60 kW, with all of its 200 kW step to give.
 fn carry_light_loads() {
@@ -44,6 +44,19 @@ test "`demand` checks its words, then its number, and then its load" with scenar
     expect status_of("mains") == "state=closed kw=101180"
     order(["demand car-chargers 1"])
     expect status_of("mains") == "state=closed kw=1181"
+  })
+}
+
+test "a load may be named like a source" with scenarios {
+  with_site(example_site.replace("offices", "g1").replace("car-chargers", "mains"), () => {
+    order(["demand g1 50", "demand mains 70", "start g1", "open mains"])
+    expect events_after(0).first_items(4) == [
+      "0 load g1 kw=50",
+      "0 load mains kw=70",
+      "0 generator g1 state=starting",
+      "0 mains state=open",
+    ]
+    expect ask("status").last() == "dropped count=2 kw=120 names=g1,mains"
   })
 }
 

@@ -1,7 +1,7 @@
-// The sets, worked by hand: their engines, and the load that they take.
+// The sets: their engines, and the load that they take.
 import server/scenarios
-import ../testing/caller { ask, order, status_of, supplies }
-import ../testing/server { with_test_site }
+import ../testing/caller { ask, each_sets, order, status_of, supplies }
+import ../testing/server { with_example_site, with_test_site }
 
 // Leaves both sets running in step with each other, in a blackout, with their breakers open.
 fn start_both_sets() {
@@ -36,6 +36,16 @@ test "a trim has to be within the governor's range" with scenarios {
     }
 
     expect ask("trim mains 50") == ["err no_such_generator"]
+  })
+}
+
+test "refueling under load fills just that tank, and adds no event" with scenarios {
+  with_example_site(() => {
+    order(["auto on", "book 600 7800", "advance 3600", "refuel g1"])
+    expect status_of("generator g1")
+      == "state=online kw=520 trim_hz=50 litres=1000 fuel_seconds=25471.8"
+    expect each_sets("litres")[1] == "878.128"
+    for id in [10, 99] { expect ask("events {id}") == ["ok 0"] }
   })
 }
 
