@@ -2,10 +2,13 @@
 must not panic
 
 import ./battery { Battery }
-import ./generator { Generator }
+import ./dispatch {
+  charges_last, dispatch, earlier_limits, is_balanced, is_bus_full, shares_by_rating, shares_evenly,
+  uses_all_it_had,
+}
+import ./generator { Generator, online_kw }
 import ./loads { Loads }
 import ./refusal { Refusal }
-import ./sharing { Offer }
 import ./site { Kilowatts, Site }
 import ./units { Millihertz, Watts }
 import ./wave { Wave }
@@ -121,54 +124,6 @@ spec fn recovers_within(before: [Generator], after: [Generator], ticks: Int) -> 
   }
 }
 
-spec fn is_balanced(mains: Mains, generators: [Generator], drawn: Int) -> Bool {
-  generated = generators.sum(set => set.output)
-  if mains is :closed {
-    generated == min(drawn, generators.sum(set => set.limit()))
-  } else {
-    generated == drawn
-  }
-}
-
-spec fn shares_by_rating(generators: [Generator]) -> Bool {
-  generated = generators.sum(set => set.output)
-  combined = generators.sum(set => online_kw(set) * 1_000)
-  every set in generators {
-    set.output == set.limit()
-      or sharing.is_full_share(set.output, generated, online_kw(set) * 1_000, combined)
-  }
-}
-
-spec fn shares_evenly(generators: [Generator]) -> Bool {
-  every set in generators {
-    set.output == set.limit() or every other in generators {
-      sharing.is_no_heavier(
-        other.output,
-        other.rating.kw * 1_000,
-        set.output,
-        set.rating.kw * 1_000,
-      )
-    }
-  }
-}
-
-spec fn is_bus_full(mains: Mains, generators: [Generator], loads: Loads) -> Bool {
-  if loads.on_bus == loads.list.size { return true }
-  mains is not :closed
-    and loads.watts_between(0, loads.on_bus + 1) > generators.sum(set => set.limit())
-}
-
-spec fn uses_all_it_had(before: [Generator], after: [Generator], loads: Loads) -> Bool {
-  if loads.on_bus == loads.list.size { return true }
-  loads.watts_between(0, loads.on_bus + 1) > earlier_limits(before, after)
-}
-
-// What the sets that are now on the bus could have given before the change.
-spec fn earlier_limits(before: [Generator], after: [Generator]) -> Int {
-  if after.size != before.size { return 0 }
-  range_list(0, after.size).sum(i => if after[i].engine is :online { before[i].ceiling } else { 0 })
-}
-
 // No change takes a load off the bus unless a source leaves it too, or a figure changes. Every
 // method but `set_demand` meets the first two conditions.
 pub proof fn loads_stay_while_sources_do(before: Board, after: Board) {
@@ -215,18 +170,6 @@ proof fn dead_bus_sheds_the_uncovered(before: Board, after: Board) {
     prove after.loads.on_bus == 0
     loads.only_the_uncovered_are_shed(before.loads, after.loads, after.battery)
   }
-}
-
-spec fn charges_last(
-  mains: Mains,
-  generators: [Generator],
-  loads: Loads,
-  battery: Battery,
-  watts: Int,
-) -> Bool {
-  if loads.battery_watts() > 0 { return watts == 0 }
-  watts == battery.wanted_watts()
-    or (mains is not :closed and loads.bus_watts() + watts >= generators.sum(set => set.limit()))
 }
 
 // Every other breaker and engine is left as it was.
@@ -520,10 +463,6 @@ fn tick_each(edit generators: List<Generator>) {
   for edit set in generators { set.tick() }
 }
 
-spec fn online_kw(set: Generator) -> Int {
-  if set.engine is :online { set.rating.kw } else { 0 }
-}
-
 spec fn average_trim(generators: [Generator]) -> Int {
   generators.sum(set => online_kw(set) * set.trim) / max(generators.sum(set => online_kw(set)), 1)
 }
@@ -546,72 +485,4 @@ fn common_trim(generators: [Generator]) -> Millihertz? {
   }
 
   if weight == 0 { none } else { total / weight }
-}
-
-// ## Dispatch
-
-// Decides what feeds each load and what each set gives, and returns what the charger may draw.
-// The generators carry all that they can, so that the mains can be opened without a bump.
-fn dispatch(
-  mains: Mains,
-  battery: Battery,
-  edit generators: List<Generator>,
-  edit loads: Loads,
-) -> Watts {
-  require generators.size <= site.max_generators
-  claim generators.size == old generators.size
-  claim every i, set in generators { is_only_reloaded((old generators)[i], set) }
-  claim loads.list == old loads.list
-  claim is_bus_full(mains, generators, loads)
-  claim uses_all_it_had(old generators, generators, loads)
-  claim loads.is_beyond_battery(old loads.supplied, battery)
-  claim loads.keeps_reserve(battery) and loads.supplied <= max(old loads.supplied, loads.on_bus)
-  claim is_balanced(mains, generators, loads.bus_watts() + result)
-  claim loads.battery_watts() <= min(battery.energy, battery.rating.inverter_watts())
-  claim shares_by_rating(generators)
-  claim shares_evenly(generators)
-  claim result <= battery.wanted_watts()
-  claim charges_last(mains, generators, loads, battery, result)
-
-  offered = generators.sum(set => set.limit())
-  capacity = if mains is :closed { loads.total_watts() + battery.wanted_watts() } else { offered }
-  loads.assign(capacity, battery)
-
-  // The charger comes after every load. What it draws is part of the sets' limits, so a shed load
-  // that fits in its place has already come on.
-  load_watts = loads.bus_watts()
-  spare = if loads.on_bus == loads.supplied { capacity - load_watts } else { 0 }
-  charging_watts = min(battery.wanted_watts(), spare)
-
-  share_out(min(load_watts + charging_watts, offered), edit generators)
-  charging_watts
-}
-
-fn share_out(watts: Int, edit generators: List<Generator>) {
-  require generators.size <= site.max_generators
-  require 0 <= watts <= generators.sum(set => set.limit())
-  claim generators.size == old generators.size
-  claim every i, set in generators { is_only_reloaded((old generators)[i], set) }
-  claim generators.sum(set => set.output) == watts
-  claim watts <= generators.sum(set => set.limit()) <= (old generators).sum(set => set.limit())
-  claim shares_by_rating(generators)
-  claim shares_evenly(generators)
-
-  offers = generators.map(set => offer_of(set))
-  shares = sharing.divide(watts, offers)
-  for i in 0..generators.size { generators[i].carry(shares[i]) }
-  prove generators.sum(set => set.output) == watts
-  prove generators.sum(set => online_kw(set) * 1_000) == offers.sum(offer => offer.rating)
-}
-
-spec fn is_only_reloaded(before: Generator, after: Generator) -> Bool {
-  after.rating == before.rating
-    and after.engine == before.engine
-    and after.trim == before.trim
-    and after.fuel == before.fuel
-    and after.ceiling <= before.ceiling
-}
-
-fn offer_of(set: Generator) -> Offer {
-  Offer { rating: if set.is_online() { set.rating.watts() } else { 0 }, limit: set.limit() }
 }

@@ -135,6 +135,10 @@ pub fn Generator.tick(edit self) {
   }
 }
 
+pub spec fn online_kw(set: Generator) -> Int {
+  if set.engine is :online { set.rating.kw } else { 0 }
+}
+
 // A tank never gains, and its use rises evenly from the idle figure to the full one.
 pub spec fn burns_for_a_tick(before: Generator, after: Generator) -> Bool {
   rating = before.rating
