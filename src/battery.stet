@@ -1,10 +1,11 @@
-// The batteries and their inverter, which carry the loads that the bus can't.
+// The batteries, with the inverter that carries the loads that the bus can't, and the charger.
 import ./site
 import ./units { Watts }
 
 pub type Battery {
   pub readonly rating: site.Battery,
-  pub readonly energy: Int,  // In watt-ticks.
+  pub readonly energy: Int,                // In watt-ticks.
+  pub readonly charging_watts: Watts = 0,  // What the charger draws from the bus.
 } where 0 <= energy <= rating.capacity()
 
 // A battery begins full.
@@ -32,9 +33,16 @@ pub fn Battery.wanted_watts(self) -> Watts {
   min(@rating.charger_watts(), @rating.capacity() - @energy)
 }
 
-pub fn Battery.tick(edit self, drawn_watts: Int, charging_watts: Watts) {
-  require 0 <= drawn_watts <= @energy and charging_watts <= @wanted_watts()
-  claim @energy == old @energy - drawn_watts + charging_watts
+// The charger takes as much of `spare_watts` as it can use.
+pub fn Battery.charge_from(edit self, spare_watts: Int) {
+  require spare_watts >= 0
 
-  @energy += charging_watts - drawn_watts
+  @charging_watts = min(@wanted_watts(), spare_watts)
+}
+
+pub fn Battery.tick(edit self, drawn_watts: Int) {
+  require 0 <= drawn_watts <= @energy and @charging_watts <= @wanted_watts()
+  claim @energy == old @energy - drawn_watts + old @charging_watts
+
+  @energy += @charging_watts - drawn_watts
 }

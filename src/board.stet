@@ -13,7 +13,7 @@ import ./generator { Generator, online_kw }
 import ./loads { Loads }
 import ./refusal { Refusal }
 import ./site { Kilowatts, Site }
-import ./units { Millihertz, Watts }
+import ./units { Millihertz }
 import ./wave { Wave }
 
 // The utility feed and its breaker. A blackout trips the breaker, so that the feed can't come back
@@ -27,7 +27,6 @@ pub type Board {
   pub readonly generators: List<Generator>,
   pub readonly battery: Battery,
   pub readonly loads: Loads,
-  pub readonly charging_watts: Watts,
   bus_wave: Wave = wave.grid,  // This means nothing while the bus is dead.
 } where generators.size <= site.max_generators
   // **Synchronizing.** A breaker never joins two live sources that are out of step.
@@ -60,14 +59,13 @@ pub type Board {
   claim every method { uses_all_it_had(old @generators, @generators, @loads) }
   // **Battery.** It has what the next tick will take from it, and room for what that will add.
   claim @loads.battery_watts() <= min(@battery.energy, @battery.rating.inverter_kw * 1_000)
-  claim @charging_watts <= @battery.wanted_watts()
+  claim @battery.charging_watts <= @battery.wanted_watts()
   // It never spends a load's reserve on a more trivial one, or takes back a load that was shed.
   claim @loads.keeps_reserve(@battery)
   claim every method { @loads.supplied <= max(old @loads.supplied, @loads.on_bus) }
   // **Charger.** It gets what the loads on the bus leave spare, unless the battery is carrying a
   // load. It keeps none off the bus, since `is_bus_full` counts what it draws as free for them.
-  claim charges_last(@mains, @generators, @loads, @battery, @charging_watts)
-  claim if @charging_watts > 0 { @loads.battery_watts() == 0 }
+  claim charges_last(@mains, @generators, @loads, @battery)
   // **Stores.** Only time changes the battery's energy, and only time or `refuel` a tank's fuel.
   claim every method { @battery.rating == old @battery.rating }
   claim every method except [tick] { @battery.energy == old @battery.energy }
@@ -88,10 +86,10 @@ pub type Board {
 pub fn Board.new(plan: Site) -> Board {
   claim result.is_built_to(plan) and result.loads.list == plan.loads and result.mains is :closed
 
-  var generators = plan.generators.map(rating => Generator(rating)), loads = Loads(plan.loads)
-  battery = Battery(plan.battery)
-  charging_watts = dispatch(:closed, battery, edit generators, edit loads)
-  Board { mains: :closed, generators, battery, loads, charging_watts }
+  var generators = plan.generators.map(rating => Generator(rating))
+  var battery = Battery(plan.battery), loads = Loads(plan.loads)
+  dispatch(:closed, edit generators, edit battery, edit loads)
+  Board { mains: :closed, generators, battery, loads }
 }
 
 // The board has just the site file's equipment, in the file's order.
@@ -102,7 +100,7 @@ pub spec fn Board.is_built_to(self, plan: Site) -> Bool {
     and every i, set in @generators { set.rating == plan.generators[i] }
 }
 
-pub fn Board.bus_watts(self) -> Int { @loads.bus_watts() + @charging_watts }
+pub fn Board.bus_watts(self) -> Int { @loads.bus_watts() + @battery.charging_watts }
 
 pub fn Board.mains_watts(self) -> Int { @bus_watts() - @generators.sum(set => set.output) }
 
@@ -187,7 +185,7 @@ pub fn Board.cut_mains(edit self) {
 
   if @mains is :off { return }
   @mains = :off
-  @charging_watts = dispatch(@mains, @battery, edit @generators, edit @loads)
+  dispatch(@mains, edit @generators, edit @battery, edit @loads)
 }
 
 pub fn Board.restore_mains(edit self) {
@@ -223,7 +221,7 @@ pub fn Board.close(edit self, source: Source) {
     :generator(index) => @generators[index].close_breaker()
   }
 
-  @charging_watts = dispatch(@mains, @battery, edit @generators, edit @loads)
+  dispatch(@mains, edit @generators, edit @battery, edit @loads)
 }
 
 pub fn Board.open(edit self, source: Source) {
@@ -238,7 +236,7 @@ pub fn Board.open(edit self, source: Source) {
     :generator(index) => @generators[index].open_breaker(@bus_wave)
   }
 
-  @charging_watts = dispatch(@mains, @battery, edit @generators, edit @loads)
+  dispatch(@mains, edit @generators, edit @battery, edit @loads)
 }
 
 // ## Engines
@@ -269,7 +267,7 @@ pub fn Board.stop(edit self, index: Size) {
 
   if @generators[index].engine is :stopped { return }
   @generators[index].stop()
-  @charging_watts = dispatch(@mains, @battery, edit @generators, edit @loads)
+  dispatch(@mains, edit @generators, edit @battery, edit @loads)
 }
 
 pub fn Board.trim(edit self, index: Size, speed: Millihertz) {
@@ -319,7 +317,7 @@ pub fn Board.set_demand(edit self, rank: Size, kw: Kilowatts) {
 
   if @loads.list[rank].kw == kw { return }
   @loads.set_demand(rank, kw)
-  @charging_watts = dispatch(@mains, @battery, edit @generators, edit @loads)
+  dispatch(@mains, edit @generators, edit @battery, edit @loads)
 
   prove (old @generators).sum(set => set.output) <= earlier_limits(old @generators, @generators)
   spec lighter = if kw <= old @loads.list[rank].kw { @loads.list.size } else { rank }
@@ -330,7 +328,8 @@ pub fn Board.set_demand(edit self, rank: Size, kw: Kilowatts) {
 
 pub fn Board.tick(edit self) {
   claim recovers_within(old @generators, @generators, ticks: 1)
-  claim @battery.energy == old @battery.energy - old @loads.battery_watts() + old @charging_watts
+  claim @battery.energy
+    == old @battery.energy - old @loads.battery_watts() + old @battery.charging_watts
   claim every i, set in @generators { generator.burns_for_a_tick((old @generators)[i], set) }
   claim sheds_the_uncovered(old self, self) by { dead_bus_sheds_the_uncovered(old self, self) }
 
@@ -346,9 +345,9 @@ pub fn Board.tick(edit self) {
   }
 
   tick_each(edit @generators)
-  @battery.tick(@loads.battery_watts(), @charging_watts)
+  @battery.tick(@loads.battery_watts())
   spec recovered = @generators
-  @charging_watts = dispatch(@mains, @battery, edit @generators, edit @loads)
+  dispatch(@mains, edit @generators, edit @battery, edit @loads)
   prove earlier_limits(old @generators, @generators) <= earlier_limits(recovered, @generators)
 }
 

@@ -7,30 +7,33 @@ import ./generator { Generator, online_kw }
 import ./loads { Loads }
 import ./sharing { Offer }
 import ./site
-import ./units { Watts }
 
-// Decides what feeds each load and what each set gives, and returns what the charger may draw.
-// The generators carry all that they can, so that the mains can be opened without a bump.
+// Decides what feeds each load, what each set gives and what the charger draws. The generators
+// carry all that they can, so that the mains can be opened without a bump.
+//
+// It takes the board's parts, and isn't a method, because a board can't be passed to any function
+// until this has made its claims true again.
 pub fn dispatch(
   mains: Mains,
-  battery: Battery,
   edit generators: List<Generator>,
+  edit battery: Battery,
   edit loads: Loads,
-) -> Watts {
+) {
   require generators.size <= site.max_generators
   claim generators.size == old generators.size
   claim every i, set in generators { is_only_reloaded((old generators)[i], set) }
+  claim battery.rating == old battery.rating and battery.energy == old battery.energy
   claim loads.list == old loads.list
   claim is_bus_full(mains, generators, loads)
   claim uses_all_it_had(old generators, generators, loads)
   claim loads.is_beyond_battery(old loads.supplied, battery)
   claim loads.keeps_reserve(battery) and loads.supplied <= max(old loads.supplied, loads.on_bus)
-  claim is_balanced(mains, generators, loads.bus_watts() + result)
+  claim is_balanced(mains, generators, loads.bus_watts() + battery.charging_watts)
   claim loads.battery_watts() <= min(battery.energy, battery.rating.inverter_watts())
   claim shares_by_rating(generators)
   claim shares_evenly(generators)
-  claim result <= battery.wanted_watts()
-  claim charges_last(mains, generators, loads, battery, result)
+  claim battery.charging_watts <= battery.wanted_watts()
+  claim charges_last(mains, generators, loads, battery)
 
   offered = generators.sum(set => set.limit())
   capacity = if mains is :closed { loads.total_watts() + battery.wanted_watts() } else { offered }
@@ -39,11 +42,9 @@ pub fn dispatch(
   // The charger comes after every load. What it draws is part of the sets' limits, so a shed load
   // that fits in its place has already come on.
   load_watts = loads.bus_watts()
-  spare = if loads.on_bus == loads.supplied { capacity - load_watts } else { 0 }
-  charging_watts = min(battery.wanted_watts(), spare)
+  battery.charge_from(if loads.on_bus == loads.supplied { capacity - load_watts } else { 0 })
 
-  share_out(min(load_watts + charging_watts, offered), edit generators)
-  charging_watts
+  share_out(min(load_watts + battery.charging_watts, offered), edit generators)
 }
 
 fn share_out(watts: Int, edit generators: List<Generator>) {
@@ -122,8 +123,8 @@ pub spec fn charges_last(
   generators: [Generator],
   loads: Loads,
   battery: Battery,
-  watts: Int,
 ) -> Bool {
+  watts = battery.charging_watts
   if loads.battery_watts() > 0 { return watts == 0 }
   watts == battery.wanted_watts()
     or (mains is not :closed and loads.bus_watts() + watts >= generators.sum(set => set.limit()))

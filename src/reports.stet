@@ -91,13 +91,13 @@ fn battery_line(board: Board) -> Text {
   drawn = board.loads.battery_watts()
   state = if drawn > 0 {
     "discharging"
-  } else if board.charging_watts > 0 {
+  } else if battery.charging_watts > 0 {
     "charging"
   } else {
     "idle"
   }
 
-  var line = "battery state={state} kw={in_thousands(max(drawn, board.charging_watts))}"
+  var line = "battery state={state} kw={in_thousands(max(drawn, battery.charging_watts))}"
   line.add(" kwh={in_thousands(battery.energy / units.ticks_per_hour)}")
   line.add(" seconds_left={in_seconds(board.loads.ticks_of_battery(battery))}")
   if board.loads.ticks_until_shed(battery) is some(ticks) {
