@@ -53,7 +53,7 @@ pub type Board {
   // **No needless shedding.** The bus carries every load that it can, and a load is dropped only
   // if the battery can't carry it either.
   claim is_bus_full(@mains, @generators, @loads)
-  claim every method { @loads.is_beyond_battery(old @loads.supplied, @battery) }
+  claim every method { @loads.is_beyond_battery(old @loads.powered_count, @battery) }
   // A set's limit falls with its load, so a needless drop could leave the bus looking full. This
   // goes by the limits from before the change.
   claim every method { uses_all_it_had(old @generators, @generators, @loads) }
@@ -62,7 +62,9 @@ pub type Board {
   claim @battery.charging_watts <= @battery.wanted_watts()
   // It never spends a load's reserve on a more trivial one, or takes back a load that was shed.
   claim @loads.keeps_reserve(@battery)
-  claim every method { @loads.supplied <= max(old @loads.supplied, @loads.on_bus) }
+  claim every method {
+    @loads.powered_count <= max(old @loads.powered_count, @loads.on_bus_count)
+  }
   // **Charger.** It gets what the loads on the bus leave spare, unless the battery is carrying a
   // load. It keeps none off the bus, since `is_bus_full` counts what it draws as free for them.
   claim charges_last(@mains, @generators, @loads, @battery)
@@ -207,7 +209,9 @@ pub fn Board.close(edit self, source: Source) {
   claim switches_only(old self, self, source)
   claim if succeeds { @is_closed(source) } else { identical(self, old self) }
   claim if old @is_closed(source) { succeeds and identical(self, old self) }
-  claim @loads.on_bus >= old @loads.on_bus by { loads_stay_while_sources_do(old self, self) }
+  claim @loads.on_bus_count >= old @loads.on_bus_count by {
+    loads_stay_while_sources_do(old self, self)
+  }
 
   incoming = @wave_of(source) else fail Refusal.not_live
   if @is_closed(source) { return }

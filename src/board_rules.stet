@@ -60,7 +60,7 @@ spec fn switches_only(before: Board, after: Board, source: Source) -> Bool {
 spec fn sheds_the_uncovered(before: Board, after: Board) -> Bool {
   if after.is_live() { return true }
   uncovered = before.loads.uncovered(after.battery)
-  after.loads.supplied == before.loads.supplied - uncovered.size
+  after.loads.powered_count == before.loads.powered_count - uncovered.size
 }
 
 // ## Proofs
@@ -71,15 +71,16 @@ proof fn loads_stay_while_sources_do(before: Board, after: Board) {
   require after.loads.list == before.loads.list
   require uses_all_it_had(before.generators, after.generators, after.loads)
   require keeps_sources(before, after)
-  claim after.loads.on_bus >= before.loads.on_bus
+  claim after.loads.on_bus_count >= before.loads.on_bus_count
 
   prove before.generators.sum(set => set.output)
     <= earlier_limits(before.generators, after.generators)
 
-  if after.loads.on_bus < before.loads.on_bus {
-    next = after.loads.on_bus + 1
+  if after.loads.on_bus_count < before.loads.on_bus_count {
+    next = after.loads.on_bus_count + 1
     prove before.loads.bus_watts()
-      == before.loads.watts_between(0, next) + before.loads.watts_between(next, before.loads.on_bus)
+      == before.loads.watts_between(0, next)
+        + before.loads.watts_between(next, before.loads.on_bus_count)
   }
 }
 
@@ -94,13 +95,13 @@ spec fn keeps_sources(before: Board, after: Board) -> Bool {
 // Every method but `set_demand` meets these conditions.
 proof fn dead_bus_sheds_the_uncovered(before: Board, after: Board) {
   require after.loads.list == before.loads.list
-  require after.loads.is_beyond_battery(before.loads.supplied, after.battery)
-  require after.loads.supplied <= max(before.loads.supplied, after.loads.on_bus)
+  require after.loads.is_beyond_battery(before.loads.powered_count, after.battery)
+  require after.loads.powered_count <= max(before.loads.powered_count, after.loads.on_bus_count)
   claim sheds_the_uncovered(before, after)
 
   if not after.is_live() {
     prove after.generators.sum(set => set.output) == 0
-    prove after.loads.on_bus == 0
+    prove after.loads.on_bus_count == 0
     loads.only_the_uncovered_are_shed(before.loads, after.loads, after.battery)
   }
 }

@@ -106,7 +106,7 @@ pub spec fn Controller.is_settled(
   now: Int,
 ) -> Bool {
   if not @is_on { return true }
-  is_short = board.loads.on_bus < board.loads.list.size
+  is_short = board.loads.on_bus_count < board.loads.list.size
   if board.mains is :open and is_short and not syncing.has(:mains) { return false }
 
   are_needed = board.mains is not :closed
@@ -192,7 +192,7 @@ fn Controller.next_on_standby(self, board: Board, syncing: [Source], now: Time) 
 fn Controller.wants_mains(self, board: Board, now: Time) -> Bool {
   board.mains is :open
     and (has_lasted(@mains_on_since, steady_ticks, now)
-      or board.loads.on_bus < board.loads.list.size)
+      or board.loads.on_bus_count < board.loads.list.size)
 }
 
 fn has_lasted(since: Time?, ticks: Int, now: Time) -> Bool {

@@ -26,8 +26,9 @@ pub fn dispatch(
   claim loads.list == old loads.list
   claim is_bus_full(mains, generators, loads)
   claim uses_all_it_had(old generators, generators, loads)
-  claim loads.is_beyond_battery(old loads.supplied, battery)
-  claim loads.keeps_reserve(battery) and loads.supplied <= max(old loads.supplied, loads.on_bus)
+  claim loads.is_beyond_battery(old loads.powered_count, battery)
+  claim loads.keeps_reserve(battery)
+    and loads.powered_count <= max(old loads.powered_count, loads.on_bus_count)
   claim is_balanced(mains, generators, loads.bus_watts() + battery.charging_watts)
   claim loads.battery_watts() <= min(battery.energy, battery.rating.inverter_watts())
   claim shares_by_rating(generators)
@@ -42,7 +43,9 @@ pub fn dispatch(
   // The charger comes after every load. What it draws is part of the sets' limits, so a shed load
   // that fits in its place has already come on.
   load_watts = loads.bus_watts()
-  battery.charge_from(if loads.on_bus == loads.supplied { capacity - load_watts } else { 0 })
+  battery.charge_from(
+    if loads.on_bus_count == loads.powered_count { capacity - load_watts } else { 0 }
+  )
 
   share_out(min(load_watts + battery.charging_watts, offered), edit generators)
 }
@@ -102,14 +105,14 @@ pub spec fn shares_evenly(generators: [Generator]) -> Bool {
 }
 
 pub spec fn is_bus_full(mains: Mains, generators: [Generator], loads: Loads) -> Bool {
-  if loads.on_bus == loads.list.size { return true }
+  if loads.on_bus_count == loads.list.size { return true }
   mains is not :closed
-    and loads.watts_between(0, loads.on_bus + 1) > generators.sum(set => set.limit())
+    and loads.watts_between(0, loads.on_bus_count + 1) > generators.sum(set => set.limit())
 }
 
 pub spec fn uses_all_it_had(before: [Generator], after: [Generator], loads: Loads) -> Bool {
-  if loads.on_bus == loads.list.size { return true }
-  loads.watts_between(0, loads.on_bus + 1) > earlier_limits(before, after)
+  if loads.on_bus_count == loads.list.size { return true }
+  loads.watts_between(0, loads.on_bus_count + 1) > earlier_limits(before, after)
 }
 
 // What the sets that are now on the bus could have given before the change.

@@ -57,7 +57,8 @@ pub fn Journal.observe(edit self, board: Board, now: Int) {
     )
   }
 
-  if board.loads.on_bus != @loads.on_bus or board.loads.supplied != @loads.supplied {
+  if board.loads.on_bus_count != @loads.on_bus_count
+      or board.loads.powered_count != @loads.powered_count {
     @add_load_changes(replace(edit @loads, board.loads), board.loads, now)
   }
 }

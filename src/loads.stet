@@ -7,10 +7,10 @@ import ./units { TotalWatts }
 pub type Supply = bus | battery | shed
 
 pub type Loads {
-  pub readonly list: List<Load>,    // Each has its present figure.
-  pub readonly on_bus: Size = 0,    // How many the bus carries.
-  pub readonly supplied: Size = 0,  // How many the bus and the battery carry between them.
-} where on_bus <= supplied <= list.size <= site.max_loads
+  pub readonly list: List<Load>,         // Each has its present figure.
+  pub readonly on_bus_count: Size = 0,   // How many the bus carries.
+  pub readonly powered_count: Size = 0,  // How many the bus and the battery carry between them.
+} where on_bus_count <= powered_count <= list.size <= site.max_loads
 
 pub fn Loads.new(list: [Load]) -> Loads {
   require list.size <= site.max_loads
@@ -19,9 +19,9 @@ pub fn Loads.new(list: [Load]) -> Loads {
 }
 
 pub fn Loads.supply(self, rank: Size) -> Supply {
-  claim (result is :bus) == (rank < @on_bus) and (result is :shed) == (rank >= @supplied)
+  claim (result is :bus) == (rank < @on_bus_count) and (result is :shed) == (rank >= @powered_count)
 
-  if rank < @on_bus { :bus } else if rank < @supplied { :battery } else { :shed }
+  if rank < @on_bus_count { :bus } else if rank < @powered_count { :battery } else { :shed }
 }
 
 // **Priority.** A load is never dark while a more trivial one has power.
@@ -45,7 +45,8 @@ pub spec fn Loads.follows_order(self, others: [Load]) -> Bool {
 
 // None of the first `count` loads has left the bus or been shed.
 pub spec fn Loads.is_no_worse(self, before: Loads, count: Int) -> Bool {
-  @on_bus >= min(before.on_bus, count) and @supplied >= min(before.supplied, count)
+  @on_bus_count >= min(before.on_bus_count, count)
+    and @powered_count >= min(before.powered_count, count)
 }
 
 // What the loads of these ranks draw together.
@@ -61,13 +62,13 @@ pub fn Loads.total_watts(self) -> TotalWatts { @watts_between(0, @list.size) }
 pub fn Loads.bus_watts(self) -> TotalWatts {
   claim result == @watts_from(:bus)
 
-  @watts_between(0, @on_bus)
+  @watts_between(0, @on_bus_count)
 }
 
 pub fn Loads.battery_watts(self) -> TotalWatts {
   claim result == @watts_from(:battery)
 
-  @watts_between(@on_bus, @supplied)
+  @watts_between(@on_bus_count, @powered_count)
 }
 
 // Adds up the loads that callers see with this supply.
@@ -83,25 +84,28 @@ pub fn Loads.assign(edit self, capacity: Int, battery: Battery) {
   claim @list == old @list
   claim @bus_watts() <= capacity
   claim @battery_watts() <= min(battery.energy, battery.rating.inverter_watts())
-  claim @keeps_reserve(battery) and @supplied <= max(old @supplied, @on_bus)
+  claim @keeps_reserve(battery) and @powered_count <= max(old @powered_count, @on_bus_count)
 
   // **No needless shedding.** The bus stops only at a load that doesn't fit, and a load is dropped
   // only if the battery can't carry it either.
-  claim @on_bus == @list.size or @watts_between(0, @on_bus + 1) > capacity
-  claim @is_beyond_battery(old @supplied, battery)
+  claim @on_bus_count == @list.size or @watts_between(0, @on_bus_count + 1) > capacity
+  claim @is_beyond_battery(old @powered_count, battery)
 
-  on_bus = @count_within(capacity)
-  var supplied = max(@supplied, on_bus)
-  while supplied > on_bus and not @can_bridge(on_bus, supplied - 1, battery) { supplied -= 1 }
-  @on_bus = on_bus
-  @supplied = supplied
+  on_bus_count = @count_within(capacity)
+  var powered_count = max(@powered_count, on_bus_count)
+  while powered_count > on_bus_count and not @can_bridge(on_bus_count, powered_count - 1, battery) {
+    powered_count -= 1
+  }
+
+  @on_bus_count = on_bus_count
+  @powered_count = powered_count
 }
 
 // Each shed load among the first `count` would overload the inverter, or need more energy than the
 // battery has beyond its reserve.
 pub spec fn Loads.is_beyond_battery(self, count: Int, battery: Battery) -> Bool {
-  count <= @list.size and every rank in @supplied..count {
-    needed = @watts_between(@on_bus, rank + 1)
+  count <= @list.size and every rank in @powered_count..count {
+    needed = @watts_between(@on_bus_count, rank + 1)
     reserve = @watts_between(0, rank) * battery.rating.reserve_seconds * 10
     needed > battery.rating.inverter_kw * 1_000 or needed + reserve > battery.energy
   }
@@ -109,8 +113,8 @@ pub spec fn Loads.is_beyond_battery(self, count: Int, battery: Battery) -> Bool 
 
 // After the next tick, the battery still holds the reserve for all that's above each of its loads.
 pub spec fn Loads.keeps_reserve(self, battery: Battery) -> Bool {
-  if @supplied == @on_bus { return true }
-  reserve = @watts_between(0, @supplied - 1) * battery.rating.reserve_seconds * 10
+  if @powered_count == @on_bus_count { return true }
+  reserve = @watts_between(0, @powered_count - 1) * battery.rating.reserve_seconds * 10
   battery.energy - @battery_watts() >= reserve
 }
 
@@ -118,17 +122,24 @@ pub spec fn Loads.keeps_reserve(self, battery: Battery) -> Bool {
 pub proof fn lighter_loads_stay(before: Loads, after: Loads, count: Size, battery: Battery) {
   require count <= after.list.size and after.list.size == before.list.size
   require every rank in 0..count { after.list[rank].kw <= before.list[rank].kw }
-  require after.on_bus == after.list.size
-    or after.watts_between(0, after.on_bus + 1) > before.bus_watts()
+  require after.on_bus_count == after.list.size
+    or after.watts_between(0, after.on_bus_count + 1) > before.bus_watts()
   require before.battery_watts() <= battery.rating.inverter_kw * 1_000
-  require before.keeps_reserve(battery) and after.is_beyond_battery(before.supplied, battery)
+  require before.keeps_reserve(battery) and after.is_beyond_battery(before.powered_count, battery)
   claim after.is_no_worse(before, count)
 
-  if after.on_bus < min(before.on_bus, count) {
-    part_draws_less(after, 0, after.on_bus + 1, before, 0, before.on_bus)
-  } else if after.supplied < min(before.supplied, count) {
-    part_draws_less(after, after.on_bus, after.supplied + 1, before, before.on_bus, before.supplied)
-    part_draws_less(after, 0, after.supplied, before, 0, before.supplied - 1)
+  if after.on_bus_count < min(before.on_bus_count, count) {
+    part_draws_less(after, 0, after.on_bus_count + 1, before, 0, before.on_bus_count)
+  } else if after.powered_count < min(before.powered_count, count) {
+    part_draws_less(
+      after,
+      after.on_bus_count,
+      after.powered_count + 1,
+      before,
+      before.on_bus_count,
+      before.powered_count,
+    )
+    part_draws_less(after, 0, after.powered_count, before, 0, before.powered_count - 1)
   }
 }
 
@@ -172,41 +183,46 @@ fn Loads.without_bus(self, battery: Battery) -> Loads {
 
 // The loads that have power now, but would be shed at once if the bus died.
 pub fn Loads.uncovered(self, battery: Battery) -> [Load] {
-  claim result.size <= @supplied and result == @list[@supplied - result.size..@supplied]
+  claim result.size <= @powered_count
+    and result == @list[@powered_count - result.size..@powered_count]
 
-  @list[@without_bus(battery).supplied..@supplied]
+  @list[@without_bus(battery).powered_count..@powered_count]
 }
 
 // With nothing on the bus, there's just one way to keep the battery's limits and shed no load
 // needlessly.
 pub proof fn only_the_uncovered_are_shed(before: Loads, after: Loads, battery: Battery) {
-  require after.list == before.list and after.on_bus == 0 and after.supplied <= before.supplied
+  require after.list == before.list
+    and after.on_bus_count == 0
+    and after.powered_count <= before.powered_count
   require after.battery_watts() <= battery.rating.inverter_kw * 1_000
-  require after.keeps_reserve(battery) and after.is_beyond_battery(before.supplied, battery)
-  claim after.supplied == before.supplied - before.uncovered(battery).size
+  require after.keeps_reserve(battery) and after.is_beyond_battery(before.powered_count, battery)
+  claim after.powered_count == before.powered_count - before.uncovered(battery).size
 
   outlook = before.without_bus(battery)
-  prove outlook.on_bus == 0
-  carries_no_more(outlook, after, before.supplied, battery)
-  carries_no_more(after, outlook, before.supplied, battery)
+  prove outlook.on_bus_count == 0
+  carries_no_more(outlook, after, before.powered_count, battery)
+  carries_no_more(after, outlook, before.powered_count, battery)
 }
 
 proof fn carries_no_more(safe: Loads, full: Loads, count: Size, battery: Battery) {
-  require safe.list == full.list and safe.on_bus == full.on_bus and safe.supplied <= count
+  require safe.list == full.list
+    and safe.on_bus_count == full.on_bus_count
+    and safe.powered_count <= count
   require safe.battery_watts() <= battery.rating.inverter_kw * 1_000
   require safe.keeps_reserve(battery) and full.is_beyond_battery(count, battery)
-  claim safe.supplied <= full.supplied
+  claim safe.powered_count <= full.powered_count
 
-  if safe.supplied > full.supplied {
-    last = safe.supplied - 1
-    prove full.watts_between(full.on_bus, last + 1) == safe.battery_watts()
+  if safe.powered_count > full.powered_count {
+    last = safe.powered_count - 1
+    prove full.watts_between(full.on_bus_count, last + 1) == safe.battery_watts()
   }
 }
 
 // How long the battery would last at its present draw. If it isn't carrying anything, this is for
 // the loads that it would take if the bus died now.
 pub fn Loads.ticks_of_battery(self, battery: Battery) -> Int {
-  watts = if @supplied == @on_bus {
+  watts = if @powered_count == @on_bus_count {
     @without_bus(battery).battery_watts()
   } else {
     @battery_watts()
@@ -219,5 +235,5 @@ pub fn Loads.ticks_of_battery(self, battery: Battery) -> Int {
 pub fn Loads.ticks_until_shed(self, battery: Battery) -> Int? {
   watts = @battery_watts()
   if watts == 0 { return none }
-  (battery.energy - battery.reserve_for(@watts_between(0, @supplied - 1))) / watts
+  (battery.energy - battery.reserve_for(@watts_between(0, @powered_count - 1))) / watts
 }

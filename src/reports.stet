@@ -111,7 +111,7 @@ fn battery_line(board: Board) -> Text {
 }
 
 fn dropped_line(loads: Loads) -> Text {
-  dropped = loads.list[loads.supplied..]
+  dropped = loads.list[loads.powered_count..]
   line = "dropped count={dropped.size} kw={in_thousands(dropped.sum(load => load.watts()))}"
   if dropped.is_empty() { return line }
   "{line} names={dropped.map(load => load.name).join(",")}"

@@ -239,7 +239,7 @@ fn Simulation.run_controller(edit self) {
   proved require @waits_only_as_needed()
   claim terminates
   claim @is_settled()
-  claim @board.loads.on_bus >= old @board.loads.on_bus
+  claim @board.loads.on_bus_count >= old @board.loads.on_bus_count
   claim only_works_the_board(old self, self)
   claim if not @controller.is_on { identical(@board, old @board) and @syncing == old @syncing }
 
@@ -257,7 +257,7 @@ fn Simulation.carry_out(edit self, action: Action) {
   claim only_works_the_board(old self, self)
 
   // **No harm.** Nothing that the controller does takes a load off the bus.
-  claim @board.loads.on_bus >= old @board.loads.on_bus
+  claim @board.loads.on_bus_count >= old @board.loads.on_bus_count
 
   claim if (old self).is_due(action) {
     steps_for_mains(self) < steps_for_mains(old self)
@@ -339,7 +339,7 @@ fn Simulation.follow_up(edit self) {
 }
 
 spec fn only_closes(before: Board, after: Board) -> Bool {
-  after.loads.on_bus >= before.loads.on_bus and every source: Source {
+  after.loads.on_bus_count >= before.loads.on_bus_count and every source: Source {
     after.is_available(source) == before.is_available(source)
       and (if before.is_closed(source) { after.is_closed(source) })
   }

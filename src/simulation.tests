@@ -259,11 +259,11 @@ test "the battery drops its next load just when it said it would" (
   var state = each_site(layout)
     .after(steps + [:auto(false), :stop(:g1), :stop(:g2), :stop(:g3), :stop(:g4), :cut])
   forecast = state.board.loads.ticks_until_shed(state.board.battery) else return
-  supplied = state.board.loads.supplied
+  powered_count = state.board.loads.powered_count
   for _ in 1..forecast { state.tick() }  // A small load can outlast the longest `advance`.
-  expect state.board.loads.supplied == supplied
+  expect state.board.loads.powered_count == powered_count
   state.tick()
-  expect state.board.loads.supplied < supplied
+  expect state.board.loads.powered_count < powered_count
 }
 
 fn Simulation.status_line(self, subject: Str) -> Text {
@@ -321,7 +321,7 @@ test "two sets on the bus settle at shares that match their ratings" (steps: Lis
     :advance(600),
   ]
   board = two_running_sets().after(steps + joining).board
-  expect board.loads.on_bus == 3
+  expect board.loads.on_bus_count == 3
   expect (board.generators[0].output - 2 * board.generators[1].output).abs() <= 2
 }
 
@@ -532,7 +532,7 @@ fn Operator.sets_that_are(self, states: [Str]) -> List<Text> {
 fn Operator.act(edit self) {
   @reset_stopwatches()
   if not @is_on_duty { return }
-  is_short = @manual.board.loads.on_bus < @manual.board.loads.list.size
+  is_short = @manual.board.loads.on_bus_count < @manual.board.loads.list.size
   if @manual.board.mains is :open and (@mains_ticks >= 600 or is_short) {
     @manual.run(:sync("mains"))
   }
