@@ -43,9 +43,7 @@ pub fn dispatch(
   // The charger comes after every load. What it draws is part of the sets' limits, so a shed load
   // that fits in its place has already come on.
   load_watts = loads.bus_watts()
-  battery.charge_from(
-    if loads.on_bus_count == loads.powered_count { capacity - load_watts } else { 0 }
-  )
+  battery.charge_from(if loads.has_any_on_battery() { 0 } else { capacity - load_watts })
 
   share_out(min(load_watts + battery.charging_watts, offered), edit generators)
 }

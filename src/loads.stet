@@ -71,6 +71,15 @@ pub fn Loads.battery_watts(self) -> TotalWatts {
   @watts_between(@on_bus_count, @powered_count)
 }
 
+pub fn Loads.has_any_on_battery(self) -> Bool {
+  claim result == (@battery_watts() > 0)
+
+  @powered_count > @on_bus_count
+}
+
+// The loads that have no power, in priority order.
+pub fn Loads.shed(self) -> [Load] { @list[@powered_count..] }
+
 // Adds up the loads that callers see with this supply.
 spec fn Loads.watts_from(self, supply: Supply) -> Int {
   range_list(0, @list.size)
@@ -222,18 +231,14 @@ proof fn carries_no_more(safe: Loads, full: Loads, count: Size, battery: Battery
 // How long the battery would last at its present draw. If it isn't carrying anything, this is for
 // the loads that it would take if the bus died now.
 pub fn Loads.ticks_of_battery(self, battery: Battery) -> Int {
-  watts = if @powered_count == @on_bus_count {
-    @without_bus(battery).battery_watts()
-  } else {
-    @battery_watts()
-  }
-
-  if watts == 0 { 0 } else { battery.energy / watts }
+  if @has_any_on_battery() { return battery.energy / @battery_watts() }
+  outlook = @without_bus(battery)
+  if outlook.has_any_on_battery() { battery.energy / outlook.battery_watts() } else { 0 }
 }
 
 // How long until the battery drops a load, if the bus takes on no more.
 pub fn Loads.ticks_until_shed(self, battery: Battery) -> Int? {
-  watts = @battery_watts()
-  if watts == 0 { return none }
-  (battery.energy - battery.reserve_for(@watts_between(0, @powered_count - 1))) / watts
+  if not @has_any_on_battery() { return none }
+  reserve = battery.reserve_for(@watts_between(0, @powered_count - 1))
+  (battery.energy - reserve) / @battery_watts()
 }

@@ -89,7 +89,7 @@ fn synchroscope(own: Wave, bus: Wave?) -> Text {
 fn battery_line(board: Board) -> Text {
   battery = board.battery
   drawn = board.loads.battery_watts()
-  state = if drawn > 0 {
+  state = if board.loads.has_any_on_battery() {
     "discharging"
   } else if battery.charging_watts > 0 {
     "charging"
@@ -111,7 +111,7 @@ fn battery_line(board: Board) -> Text {
 }
 
 fn dropped_line(loads: Loads) -> Text {
-  dropped = loads.list[loads.powered_count..]
+  dropped = loads.shed()
   line = "dropped count={dropped.size} kw={in_thousands(dropped.sum(load => load.watts()))}"
   if dropped.is_empty() { return line }
   "{line} names={dropped.map(load => load.name).join(",")}"
