@@ -24,12 +24,14 @@ pub fn Loads.supply(self, rank: Size) -> Supply {
   if rank < @on_bus_count { :bus } else if rank < @powered_count { :battery } else { :shed }
 }
 
-// **Priority.** A load is never dark while a more trivial one has power.
-pub proof fn shedding_follows_priority(loads: Loads, higher: Size, lower: Size) {
-  require higher < lower
-  claim if loads.supply(higher) is :shed { loads.supply(lower) is :shed }
-  claim if loads.supply(lower) is :bus { loads.supply(higher) is :bus }
+pub fn Loads.has_any_on_battery(self) -> Bool {
+  claim result == (@battery_watts() > 0)
+
+  @powered_count > @on_bus_count
 }
+
+// The loads that have no power, in priority order.
+pub fn Loads.shed(self) -> [Load] { @list[@powered_count..] }
 
 // The loads keep their supplies until the next `assign`.
 pub fn Loads.set_demand(edit self, rank: Size, kw: Kilowatts) {
@@ -38,16 +40,7 @@ pub fn Loads.set_demand(edit self, rank: Size, kw: Kilowatts) {
   @list[rank].kw = kw
 }
 
-// The same loads in the same order, whatever they draw.
-pub spec fn Loads.follows_order(self, others: [Load]) -> Bool {
-  @list.size == others.size and every rank, load in @list { load.name == others[rank].name }
-}
-
-// None of the first `count` loads has left the bus or been shed.
-pub spec fn Loads.is_no_worse(self, before: Loads, count: Int) -> Bool {
-  @on_bus_count >= min(before.on_bus_count, count)
-    and @powered_count >= min(before.powered_count, count)
-}
+// ## Power
 
 // What the loads of these ranks draw together.
 pub fn Loads.watts_between(self, from: Size, to: Size) -> TotalWatts {
@@ -71,20 +64,7 @@ pub fn Loads.battery_watts(self) -> TotalWatts {
   @watts_between(@on_bus_count, @powered_count)
 }
 
-pub fn Loads.has_any_on_battery(self) -> Bool {
-  claim result == (@battery_watts() > 0)
-
-  @powered_count > @on_bus_count
-}
-
-// The loads that have no power, in priority order.
-pub fn Loads.shed(self) -> [Load] { @list[@powered_count..] }
-
-// Adds up the loads that callers see with this supply.
-spec fn Loads.watts_from(self, supply: Supply) -> Int {
-  range_list(0, @list.size)
-    .sum(rank => if @supply(rank) == supply { @list[rank].kw * 1_000 } else { 0 })
-}
+// ## Placing the loads
 
 // Puts as many loads on the bus as `capacity` watts can carry. The battery keeps as many of the
 // others as it can, but a load that has been shed waits for the bus.
@@ -110,6 +90,80 @@ pub fn Loads.assign(edit self, capacity: Int, battery: Battery) {
   @powered_count = powered_count
 }
 
+// Stops at the first load that doesn't fit, even if a later one would.
+fn Loads.count_within(self, capacity: Int) -> Size {
+  require capacity >= 0
+  claim result <= @list.size and @watts_between(0, result) <= capacity
+  claim result == @list.size or @watts_between(0, result + 1) > capacity
+
+  var watts = 0
+  for rank, load in @list {
+    watts += load.watts()
+    if watts > capacity { return rank }
+  }
+
+  @list.size
+}
+
+// Whether the battery can carry the ranks `first..=last`. Its reserve is for every load above the
+// last, since those on the bus may need it next.
+fn Loads.can_bridge(self, first: Size, last: Size, battery: Battery) -> Bool {
+  require first <= last < @list.size
+
+  battery.can_carry(@watts_between(first, last + 1), protected_watts: @watts_between(0, last))
+}
+
+// ## Forecasts
+
+// The loads that have power now, but would be shed at once if the bus died.
+pub fn Loads.uncovered(self, battery: Battery) -> [Load] {
+  claim result.size <= @powered_count
+    and result == @list[@powered_count - result.size..@powered_count]
+
+  @list[@without_bus(battery).powered_count..@powered_count]
+}
+
+// How long the battery would last at its present draw. If it isn't carrying anything, this is for
+// the loads that it would take if the bus died now.
+pub fn Loads.ticks_of_battery(self, battery: Battery) -> Int {
+  if @has_any_on_battery() { return battery.energy / @battery_watts() }
+  outlook = @without_bus(battery)
+  if outlook.has_any_on_battery() { battery.energy / outlook.battery_watts() } else { 0 }
+}
+
+// How long until the battery drops a load, if the bus takes on no more.
+pub fn Loads.ticks_until_shed(self, battery: Battery) -> Int? {
+  if not @has_any_on_battery() { return none }
+  reserve = battery.reserve_for(@watts_between(0, @powered_count - 1))
+  (battery.energy - reserve) / @battery_watts()
+}
+
+// What would feed each load if the bus died now.
+fn Loads.without_bus(self, battery: Battery) -> Loads {
+  var outlook = copy self
+  outlook.assign(0, battery)
+  outlook
+}
+
+// ## Rules
+
+// The same loads in the same order, whatever they draw.
+pub spec fn Loads.follows_order(self, others: [Load]) -> Bool {
+  @list.size == others.size and every rank, load in @list { load.name == others[rank].name }
+}
+
+// None of the first `count` loads has left the bus or been shed.
+pub spec fn Loads.is_no_worse(self, before: Loads, count: Int) -> Bool {
+  @on_bus_count >= min(before.on_bus_count, count)
+    and @powered_count >= min(before.powered_count, count)
+}
+
+// Adds up the loads that callers see with this supply.
+spec fn Loads.watts_from(self, supply: Supply) -> Int {
+  range_list(0, @list.size)
+    .sum(rank => if @supply(rank) == supply { @list[rank].kw * 1_000 } else { 0 })
+}
+
 // Each shed load among the first `count` would overload the inverter, or need more energy than the
 // battery has beyond its reserve.
 pub spec fn Loads.is_beyond_battery(self, count: Int, battery: Battery) -> Bool {
@@ -125,6 +179,15 @@ pub spec fn Loads.keeps_reserve(self, battery: Battery) -> Bool {
   if @powered_count == @on_bus_count { return true }
   reserve = @watts_between(0, @powered_count - 1) * battery.rating.reserve_seconds * 10
   battery.energy - @battery_watts() >= reserve
+}
+
+// ## Proofs
+
+// **Priority.** A load is never dark while a more trivial one has power.
+pub proof fn shedding_follows_priority(loads: Loads, higher: Size, lower: Size) {
+  require higher < lower
+  claim if loads.supply(higher) is :shed { loads.supply(lower) is :shed }
+  claim if loads.supply(lower) is :bus { loads.supply(higher) is :bus }
 }
 
 // Loads that draw no more than they did still fit where they were, on the bus or on the battery.
@@ -158,46 +221,6 @@ proof fn part_draws_less(part: Loads, from: Size, to: Size, whole: Loads, start:
   claim part.watts_between(from, to) <= whole.watts_between(start, end)
 }
 
-// Stops at the first load that doesn't fit, even if a later one would.
-fn Loads.count_within(self, capacity: Int) -> Size {
-  require capacity >= 0
-  claim result <= @list.size and @watts_between(0, result) <= capacity
-  claim result == @list.size or @watts_between(0, result + 1) > capacity
-
-  var watts = 0
-  for rank, load in @list {
-    watts += load.watts()
-    if watts > capacity { return rank }
-  }
-
-  @list.size
-}
-
-// Whether the battery can carry the ranks `first..=last`. Its reserve is for every load above the
-// last, since those on the bus may need it next.
-fn Loads.can_bridge(self, first: Size, last: Size, battery: Battery) -> Bool {
-  require first <= last < @list.size
-
-  battery.can_carry(@watts_between(first, last + 1), protected_watts: @watts_between(0, last))
-}
-
-// ## Forecasts
-
-// What would feed each load if the bus died now.
-fn Loads.without_bus(self, battery: Battery) -> Loads {
-  var outlook = copy self
-  outlook.assign(0, battery)
-  outlook
-}
-
-// The loads that have power now, but would be shed at once if the bus died.
-pub fn Loads.uncovered(self, battery: Battery) -> [Load] {
-  claim result.size <= @powered_count
-    and result == @list[@powered_count - result.size..@powered_count]
-
-  @list[@without_bus(battery).powered_count..@powered_count]
-}
-
 // With nothing on the bus, there's just one way to keep the battery's limits and shed no load
 // needlessly.
 pub proof fn only_the_uncovered_are_shed(before: Loads, after: Loads, battery: Battery) {
@@ -226,19 +249,4 @@ proof fn carries_no_more(safe: Loads, full: Loads, count: Size, battery: Battery
     last = safe.powered_count - 1
     prove full.watts_between(full.on_bus_count, last + 1) == safe.battery_watts()
   }
-}
-
-// How long the battery would last at its present draw. If it isn't carrying anything, this is for
-// the loads that it would take if the bus died now.
-pub fn Loads.ticks_of_battery(self, battery: Battery) -> Int {
-  if @has_any_on_battery() { return battery.energy / @battery_watts() }
-  outlook = @without_bus(battery)
-  if outlook.has_any_on_battery() { battery.energy / outlook.battery_watts() } else { 0 }
-}
-
-// How long until the battery drops a load, if the bus takes on no more.
-pub fn Loads.ticks_until_shed(self, battery: Battery) -> Int? {
-  if not @has_any_on_battery() { return none }
-  reserve = battery.reserve_for(@watts_between(0, @powered_count - 1))
-  (battery.energy - reserve) / @battery_watts()
 }
