@@ -305,12 +305,14 @@ pub fn Board.load_named(self, name: Str) -> Size {
   @loads.list.find_where(load => load.name == name) else fail Refusal.no_such_load
 }
 
-pub fn Board.set_demand(edit self, rank: Size, kw: Kilowatts) {
+// Returns false if the load already had this figure.
+pub fn Board.set_demand(edit self, rank: Size, kw: Kilowatts) -> Bool {
   require rank < @loads.list.size
   claim every i, load in @loads.list {
     load.kw == if i == rank { kw } else { (old @loads.list)[i].kw }
   }
 
+  claim result == (old @loads.list[rank].kw != kw)
   claim if old @loads.list[rank].kw == kw { identical(self, old self) }
 
   // **No harm.** It costs no more important load its supply, and a fall costs no load anything.
@@ -319,13 +321,14 @@ pub fn Board.set_demand(edit self, rank: Size, kw: Kilowatts) {
     @loads.is_no_worse(old @loads, count: @loads.list.size)
   }
 
-  if @loads.list[rank].kw == kw { return }
+  if @loads.list[rank].kw == kw { return false }
   @loads.set_demand(rank, kw)
   dispatch(@mains, edit @generators, edit @battery, edit @loads)
 
   prove (old @generators).sum(set => set.output) <= earlier_limits(old @generators, @generators)
   spec lighter = if kw <= old @loads.list[rank].kw { @loads.list.size } else { rank }
   proof loads.lighter_loads_stay(old @loads, @loads, lighter, @battery)
+  true
 }
 
 // ## Time

@@ -175,9 +175,8 @@ pub fn Simulation.run(edit self, command: Command) {
     }
     :open(name) => open_and_cancel(@board.source_named(name), edit @board, edit @syncing)
     :demand(name, kw) => {
-      rank = @board.load_named(name)
-      if @board.loads.list[rank].kw != kw { @journal.note_demand(name, kw, @now) }
-      @board.set_demand(rank, kw)
+      has_changed = @board.set_demand(@board.load_named(name), kw)
+      if has_changed { @journal.note_demand(name, kw, @now) }
     }
     :advance(ticks) => for _ in 0..ticks {
       invariant @timetable.blackouts.size <= old @timetable.blackouts.size
