@@ -13,13 +13,15 @@ pub type Engine =
   | running(Wave)  // Its breaker is open, so it drifts by itself.
   | online         // Its breaker is closed, so it turns with the bus.
 
-// The word that callers see.
-pub fn Engine.state(self) -> Str {
+// An engine without its countdown or its wave. Callers see the case's name.
+pub type EngineState = stopped | starting | running | online
+
+pub fn Engine.state(self) -> EngineState {
   match self {
-    :stopped => "stopped"
-    :starting(_) => "starting"
-    :running(_) => "running"
-    :online => "online"
+    :stopped => :stopped
+    :starting(_) => :starting
+    :running(_) => :running
+    :online => :online
   }
 }
 

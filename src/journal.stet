@@ -2,7 +2,8 @@
 // dropped and restored in between.
 import shared_state { Queue, Visitor }
 import ./board { Board, Mains }
-import ./loads { Loads, Supply }
+import ./generator { EngineState }
+import ./loads { Loads, Placement, Supply }
 import ./site { Kilowatts }
 
 const max_events = 10_000
@@ -17,13 +18,13 @@ pub type Journal {
 
   // How things stood when it last looked.
   mains: Mains,
-  engines: List<Text>,
-  loads: Loads,
+  engines: List<EngineState>,
+  placement: Placement,
 }
 
 pub fn Journal.new(board: Board) -> Journal {
-  engines: List<Text> = board.generators.map(set => "{set.engine.state()}")
-  Journal { mains: board.mains, engines, loads: board.loads }
+  engines = board.generators.map(set => set.engine.state())
+  Journal { mains: board.mains, engines, placement: board.loads.placement() }
 }
 
 pub fn Journal.visit_tables(edit self, edit visitor: Visitor) { @events.visit(edit visitor) }
@@ -51,20 +52,18 @@ pub fn Journal.observe(edit self, board: Board, now: Int) {
     edit seen = @engines.get(index) else panic("a site's generators never change")
     if seen == set.engine.state() { continue }
     seen = set.engine.state()
-    @add(
-      now,
-      "generator {set.rating.name} state={seen}{if set.fuel == 0 { " reason=no_fuel" } else { "" }}",
-    )
+    reason = if set.fuel == 0 { " reason=no_fuel" } else { "" }
+    @add(now, "generator {set.rating.name} state={seen.name}{reason}")
   }
 
-  if board.loads.on_bus_count != @loads.on_bus_count
-      or board.loads.powered_count != @loads.powered_count {
-    @add_load_changes(replace(edit @loads, board.loads), board.loads, now)
+  if board.loads.placement() != @placement {
+    @add_load_changes(@placement, board.loads, now)
+    @placement = board.loads.placement()
   }
 }
 
 // Loads leave from the bottom of the priority order, and come back from the top.
-fn Journal.add_load_changes(edit self, before: Loads, after: Loads, now: Int) {
+fn Journal.add_load_changes(edit self, before: Placement, after: Loads, now: Int) {
   for rank, load in reverse after.list {
     supply = after.supply(rank)
     if is_worse(supply, before.supply(rank)) { @add(now, "load {load.name} supply={supply.name}") }

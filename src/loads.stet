@@ -6,6 +6,13 @@ import ./units { TotalWatts }
 
 pub type Supply = bus | battery | shed
 
+// What feeds each load, without the loads themselves.
+pub data Placement { on_bus_count: Size, powered_count: Size }
+
+pub fn Placement.supply(self, rank: Size) -> Supply {
+  if rank < @on_bus_count { :bus } else if rank < @powered_count { :battery } else { :shed }
+}
+
 pub type Loads {
   pub readonly list: List<Load>,         // Each has its present figure.
   pub readonly on_bus_count: Size = 0,   // How many the bus carries.
@@ -18,10 +25,14 @@ pub fn Loads.new(list: [Load]) -> Loads {
   Loads { list }
 }
 
+pub fn Loads.placement(self) -> Placement {
+  Placement { on_bus_count: @on_bus_count, powered_count: @powered_count }
+}
+
 pub fn Loads.supply(self, rank: Size) -> Supply {
   claim (result is :bus) == (rank < @on_bus_count) and (result is :shed) == (rank >= @powered_count)
 
-  if rank < @on_bus_count { :bus } else if rank < @powered_count { :battery } else { :shed }
+  @placement().supply(rank)
 }
 
 pub fn Loads.has_any_on_battery(self) -> Bool {

@@ -53,7 +53,7 @@ fn mains_line(board: Board) -> Text {
 }
 
 fn generator_line(set: Generator, bus: Wave?) -> Text {
-  var line = "generator {set.rating.name} state={set.engine.state()}"
+  var line = "generator {set.rating.name} state={set.engine.state().name}"
   line.add(match set.engine {
     :stopped => ""
     :starting(ticks_left) => " ready_seconds={in_seconds(ticks_left)}"

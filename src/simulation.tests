@@ -1,5 +1,6 @@
 // Runs generated sequences of commands, to check what the board's proofs leave out.
 import json
+import ./generator
 import ./reports
 
 const test_site: [u8] = embed "test_site.json"
@@ -229,7 +230,7 @@ test "a caller who follows the events knows each source's state" (
   for set in state.board.generators {
     prefix = "generator {set.rating.name} state="
     latest = events.last_where(what => what.starts_with(prefix)) else "{prefix}stopped"
-    expect latest.trim_suffix(" reason=no_fuel") == prefix + set.engine.state()
+    expect latest.trim_suffix(" reason=no_fuel") == prefix + set.engine.state().name
   }
 }
 
@@ -521,7 +522,7 @@ fn Operator.reset_stopwatches(edit self) {
   }
 }
 
-fn Operator.sets_that_are(self, states: [Str]) -> List<Text> {
+fn Operator.sets_that_are(self, states: [generator.EngineState]) -> List<Text> {
   @manual.board.generators.filter_map(set => if states.has(set.engine.state()) {
     "{set.rating.name}"
   } else {
@@ -538,22 +539,22 @@ fn Operator.act(edit self) {
   }
 
   if @needs_sets() {
-    for name in @sets_that_are(["stopped"]) {
+    for name in @sets_that_are([:stopped]) {
       if not @broken.has(name) {
         @manual.run(:start(name)) catch :no_fuel {}
       }
     }
 
-    for name in @sets_that_are(["starting", "running"]) {
+    for name in @sets_that_are([:starting, :running]) {
       @manual.run(:trim(name, 50_100))
       @manual.run(:sync(name))
     }
 
-    for name in @sets_that_are(["online"]) {
+    for name in @sets_that_are([:online]) {
       @manual.run(:trim(name, if @manual.syncing.has(:mains) { 50_050 } else { 50_000 }))
     }
   } else {
-    turning = @sets_that_are(["starting", "running", "online"])
+    turning = @sets_that_are([:starting, :running, :online])
     for name in turning { @manual.run(:open(name)) }
     for name in turning {
       if (@unneeded_ticks.get(name) else 0) >= 600 { @manual.run(:stop(name)) }
