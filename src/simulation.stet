@@ -5,7 +5,7 @@ import tasks
 import ./board { Board, Source }
 import ./controller { Action, Controller }
 import ./journal { Journal }
-import ./progress { steps_for_mains, steps_for_set, steps_for_sets }
+import ./progress { steps_for_mains, steps_for_sets }
 import ./protocol { Command }
 import ./refusal { Refusal }
 import ./site { Site }
@@ -54,7 +54,7 @@ pub type Simulation {
   }
   claim every method except [run] { @controller.locked_out == old @controller.locked_out }
 
-spec fn Simulation.waits_only_as_needed(self) -> Bool {
+pub spec fn Simulation.waits_only_as_needed(self) -> Bool {
   every source in @syncing { @board.is_available(source) and not @board.can_close(source) }
 }
 
@@ -258,11 +258,8 @@ fn Simulation.carry_out(edit self, action: Action) {
   // **No harm.** Nothing that the controller does takes a load off the bus.
   claim @board.loads.on_bus_count >= old @board.loads.on_bus_count
 
-  claim if (old self).is_due(action) {
-    steps_for_mains(self) < steps_for_mains(old self)
-      or (steps_for_mains(self) == steps_for_mains(old self)
-        and steps_for_sets(self) < steps_for_sets(old self))
-  }
+  // Each action makes progress, so `run_controller` always finishes.
+  claim if progress.is_due_in(old self, action) { progress.has_fewer_steps(old self, self) }
 
   match action {
     :start(index) => @board.start(index) catch _ { panic("it only starts a set that has fuel") }
@@ -273,22 +270,7 @@ fn Simulation.carry_out(edit self, action: Action) {
   }
 
   @follow_up()
-
-  spec moves_a_set =
-    (old self).is_due(action) and steps_for_mains(self) >= steps_for_mains(old self)
-  prove if moves_a_set { @controller_state() == old @controller_state() }
-  prove if moves_a_set { @syncing.has(:mains) == (old @syncing).has(:mains) }
-  prove if moves_a_set {
-    every i in 0..@board.generators.size { steps_for_set(self, i) <= steps_for_set(old self, i) }
-  }
-
-  prove if moves_a_set {
-    progress.source_of(action) is :generator(i)
-      and i < @board.generators.size
-      and steps_for_set(self, i) < steps_for_set(old self, i)
-  }
-
-  proof progress.fewer_steps_in_all(old self, self, @board.generators.size)
+  proof progress.due_action_makes_progress(old self, self, action)
 }
 
 // The controller leaves the clock, the stores, the utility feed and what callers have set alone.
@@ -300,10 +282,6 @@ spec fn only_works_the_board(before: Simulation, after: Simulation) -> Bool {
     and after.timetable == before.timetable
     and after.controller.is_on == before.controller.is_on
     and after.controller.locked_out == before.controller.locked_out
-}
-
-spec fn Simulation.is_due(self, action: Action) -> Bool {
-  @waits_only_as_needed() and progress.is_due(action, @controller_state(), @board, @syncing)
 }
 
 fn open_and_cancel(source: Source, edit board: Board, edit syncing: List<Source>) {
