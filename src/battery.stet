@@ -3,13 +3,13 @@ import ./site
 import ./units { Watts }
 
 pub type Battery {
-  pub readonly rating: site.Battery,
+  pub readonly rating: site.BatteryRating,
   pub readonly energy: Int,                // In watt-ticks.
   pub readonly charging_watts: Watts = 0,  // What the charger draws from the bus.
 } where 0 <= energy <= rating.capacity()
 
 // A battery begins full.
-pub fn Battery.new(rating: site.Battery) -> Battery {
+pub fn Battery.new(rating: site.BatteryRating) -> Battery {
   Battery { rating, energy: rating.capacity() }
 }
 

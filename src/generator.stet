@@ -26,7 +26,7 @@ pub fn Engine.state(self) -> EngineState {
 }
 
 pub type Generator {
-  pub readonly rating: site.Generator,
+  pub readonly rating: site.GeneratorRating,
   pub readonly engine: Engine = :stopped,
   pub readonly trim: Millihertz,  // The speed that its governor aims for.
   pub readonly fuel: Int,         // One unit lasts a tick at a millilitre an hour.
@@ -40,7 +40,7 @@ pub type Generator {
   claim if @fuel == 0 { @engine is :stopped }
 
 // A set begins stopped, with a full tank.
-pub fn Generator.new(rating: site.Generator) -> Generator {
+pub fn Generator.new(rating: site.GeneratorRating) -> Generator {
   Generator {
     rating,
     trim: units.millihertz(rating.trim_hz),

@@ -1,4 +1,4 @@
-const small_rating = site.Generator {
+const small_rating = site.GeneratorRating {
   name: "g1",
   kw: 100,
   step_kw: 40,

@@ -6,7 +6,7 @@ fn loads_of(kilowatts: [site.Kilowatts]) -> Loads {
 }
 
 fn battery_of(kwh: site.KilowattHours, reserve_seconds: site.ReserveSeconds = 0) -> Battery {
-  Battery(site.Battery { kwh, inverter_kw: 250, charger_kw: 10, reserve_seconds })
+  Battery(site.BatteryRating { kwh, inverter_kw: 250, charger_kw: 10, reserve_seconds })
 }
 
 fn Loads.supplies(self) -> List<Supply> { List.filled_by(@list.size, rank => @supply(rank)) }

@@ -38,7 +38,7 @@ pub type Simulation {
       if (old self).remembers(source) {
         @remembers(source)
           or @controls(source)
-          or ((old self).is_booked(source) and old @board.mains is :off)
+          or ((old self).timetable_can_switch(source) and old @board.mains is :off)
       }
     }
   }
@@ -66,7 +66,8 @@ spec fn Simulation.controls(self, source: Source) -> Bool {
   source is not :mains and @controller.is_on
 }
 
-spec fn Simulation.is_booked(self, source: Source) -> Bool {
+// The timetable switches only the mains, and only if something is booked.
+spec fn Simulation.timetable_can_switch(self, source: Source) -> Bool {
   source is :mains and not @timetable.blackouts.is_empty()
 }
 
@@ -133,7 +134,7 @@ pub fn Simulation.run(edit self, command: Command) {
     every source in old @syncing {
       @remembers(source)
         or @controls(source)
-        or ((old self).is_booked(source) and command is :advance(_))
+        or ((old self).timetable_can_switch(source) and command is :advance(_))
     }
   }
 
@@ -188,7 +189,7 @@ pub fn Simulation.run(edit self, command: Command) {
     :auto(is_on) => @controller.switch(is_on)
   }
 
-  @follow_up()
+  @record_and_close_breakers()
   @run_controller()
 }
 
@@ -224,7 +225,7 @@ fn Simulation.tick(edit self) {
     }
   }
 
-  @follow_up()
+  @record_and_close_breakers()
   @run_controller()
 }
 
@@ -269,7 +270,7 @@ fn Simulation.carry_out(edit self, action: Action) {
     :open(source) => open_and_cancel(source, edit @board, edit @syncing)
   }
 
-  @follow_up()
+  @record_and_close_breakers()
   proof progress.due_action_makes_progress(old self, self, action)
 }
 
@@ -290,7 +291,7 @@ fn open_and_cancel(source: Source, edit board: Board, edit syncing: List<Source>
 }
 
 // Records a change to the board, and closes the waiting breakers that it has brought into step.
-fn Simulation.follow_up(edit self) {
+fn Simulation.record_and_close_breakers(edit self) {
   claim @waits_only_as_needed() and only_closes(old @board, @board)
   claim @board.battery.energy == old @board.battery.energy
   claim closes_only_waiting(old @board, @board, old @syncing)

@@ -86,8 +86,8 @@ data Layout {
   begins_in_blackout: Bool,
 }
 
-fn SetLayout.rating(self, name: site.Name) -> site.Generator {
-  site.Generator {
+fn SetLayout.rating(self, name: site.Name) -> site.GeneratorRating {
+  site.GeneratorRating {
     name,
     kw: @kw,
     step_kw: (@kw * @step_percent).ceil_div(100),
@@ -103,7 +103,7 @@ fn Layout.plan(self) -> Site {
   combined_kw = @sets.sum(set => set.kw)
   Site {
     generators: List.filled_by(@sets.size, i => @sets[i].rating("g{i + 1}")),
-    battery: site.Battery {
+    battery: site.BatteryRating {
       kwh: @battery_kwh,
       inverter_kw: @inverter_kw,
       charger_kw: @charger_kw,
@@ -354,7 +354,7 @@ test "two sets of one rating share alike while a third ramps up, whatever their 
       set.rating("g2"),
       SetLayout { ..set, kw: 2_000 }.rating("g3"),
     ],
-    battery: site.Battery { kwh: 0, inverter_kw: 1, charger_kw: 1 },
+    battery: site.BatteryRating { kwh: 0, inverter_kw: 1, charger_kw: 1 },
     loads: List.filled_by(28, rank => site.Load { name: "load-{rank}", kw: 50 }),
   }
 

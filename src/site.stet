@@ -12,7 +12,7 @@ pub type ReserveSeconds = Int where 0 <= it <= 86_400
 pub type StartSeconds = Int where 1 <= it <= 3_600
 pub type Litres = Int where 1 <= it <= 1_000_000
 
-pub data Generator {
+pub data GeneratorRating {
   name: Name,
   kw: Kilowatts,
   step_kw: Kilowatts,  // The largest block that it can accept at once.
@@ -28,7 +28,7 @@ pub data Generator {
 
 pub data Load { name: Name, kw: Kilowatts }
 
-pub data Battery {
+pub data BatteryRating {
   kwh: KilowattHours,
   inverter_kw: Kilowatts,  // The most that it can give at once.
   charger_kw: Kilowatts,
@@ -37,8 +37,8 @@ pub data Battery {
 }
 
 pub data Site {
-  generators: List<Generator>,
-  battery: Battery,
+  generators: List<GeneratorRating>,
+  battery: BatteryRating,
   loads: List<Load>,  // The most important comes first.
 }
   where generators.size <= max_generators, "can't have more than 32 generators",
@@ -48,19 +48,19 @@ pub data Site {
 
 pub Site is Json
 
-pub fn Generator.watts(self) -> units.Watts { @kw * 1_000 }
-pub fn Generator.step_watts(self) -> units.Watts { @step_kw * 1_000 }
+pub fn GeneratorRating.watts(self) -> units.Watts { @kw * 1_000 }
+pub fn GeneratorRating.step_watts(self) -> units.Watts { @step_kw * 1_000 }
 
-// In the units of generator.Generator's fuel.
-pub fn Generator.tank(self) -> Int { @tank_litres * 1_000 * units.ticks_per_hour }
+// In the units of a Generator's fuel.
+pub fn GeneratorRating.tank(self) -> Int { @tank_litres * 1_000 * units.ticks_per_hour }
 
 pub fn Load.watts(self) -> units.Watts { @kw * 1_000 }
 
-pub fn Battery.inverter_watts(self) -> units.Watts { @inverter_kw * 1_000 }
-pub fn Battery.charger_watts(self) -> units.Watts { @charger_kw * 1_000 }
+pub fn BatteryRating.inverter_watts(self) -> units.Watts { @inverter_kw * 1_000 }
+pub fn BatteryRating.charger_watts(self) -> units.Watts { @charger_kw * 1_000 }
 
 // In watt-ticks.
-pub fn Battery.capacity(self) -> Int { @kwh * 1_000 * units.ticks_per_hour }
+pub fn BatteryRating.capacity(self) -> Int { @kwh * 1_000 * units.ticks_per_hour }
 
 fn is_name(text: Str) -> Bool {
   1 <= text.size <= 32 and text.bytes.all(c => c is 'a'..='z' | '0'..='9' | '-')
