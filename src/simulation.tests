@@ -2,119 +2,12 @@
 import json
 import ./generator
 import ./reports
+import ./testing/layouts { Layout, SetLayout }
+import ./testing/steps { Notice, Pause, Step, Unit }
 
 const test_site: [u8] = embed "test_site.json"
 
-type Unit = mains | g1 | g2 | g3 | g4
-type Speed = Int where 49_850 <= it <= 50_150  // Near enough to come into step.
-type Pause = Int where 1 <= it <= 1_200
-type Notice = Int where 0 <= it <= 2_400
-
-// A load's new figure is usually a percentage of its present one, so that it suits any site.
-type Scale = Int where 25 <= it <= 300
-type Figure = scaled(Scale) | exact(site.Kilowatts)
-
-type Step =
-  | cut
-  | restore
-  | start(Unit)
-  | stop(Unit)
-  | trim(Unit, Speed)
-  | refuel(Unit)
-  | close(Unit)
-  | sync(Unit)
-  | open(Unit)
-  | demand(place: Few, figure: Figure)
-  | advance(Pause)
-  | book(notice: Notice, length: Pause)
-  | unbook(place: Few)
-  | auto(is_on: Bool)
-
-// A site with fewer than four sets uses its own over again.
-fn Unit.name_on(self, board: Board) -> Text {
-  if self is :mains { return "mains" }
-  board.generators[(Int(self) - 1) % board.generators.size].rating.name
-}
-
-fn Figure.kw_for(self, load: site.Load) -> site.Kilowatts {
-  match self {
-    :scaled(percent) => min((load.kw * percent).ceil_div(100), 100_000)
-    :exact(kw) => kw
-  }
-}
-
-fn Step.command(self, state: Simulation) -> Command {
-  board = state.board
-  match self {
-    :cut => :cut_mains
-    :restore => :restore_mains
-    :start(unit) => :start(unit.name_on(board))
-    :stop(unit) => :stop(unit.name_on(board))
-    :trim(unit, speed) => :trim(unit.name_on(board), speed)
-    :refuel(unit) => :refuel(unit.name_on(board))
-    :close(unit) => :close(unit.name_on(board))
-    :sync(unit) => :sync(unit.name_on(board))
-    :open(unit) => :open(unit.name_on(board))
-    :demand(place, figure) => {
-      load = board.loads.list[(place - 1) % board.loads.list.size]
-      :demand(load.name, figure.kw_for(load))
-    }
-    :advance(ticks) => :advance(ticks)
-    :book(notice, length) => :book(state.now + notice, state.now + notice + length)
-    :unbook(place) => :unbook(state.timetable.blackouts.get(place - 1)?.from else 0)
-    :auto(is_on) => :auto(is_on)
-  }
-}
-
 // ## Sites
-
-type Power = Int where 200 <= it <= 2_000
-type Percent = Int where 5 <= it <= 100
-type Few = Int where 1 <= it <= 10
-type Reserve = Int where 0 <= it <= 120
-
-data SetLayout { kw: Power, step_percent: Percent, start_seconds: Few, tank_litres: Few }
-
-// A generated site. Its tanks and its battery are small enough to run out within a few steps.
-data Layout {
-  sets: [SetLayout; 4],
-  load_percents: [Percent; 6],  // Each is of half the sets' combined rating.
-  battery_kwh: Few,
-  inverter_kw: Power,
-  charger_kw: Power,
-  reserve_seconds: Reserve,
-  begins_in_blackout: Bool,
-}
-
-fn SetLayout.rating(self, name: site.Name) -> site.GeneratorRating {
-  site.GeneratorRating {
-    name,
-    kw: @kw,
-    step_kw: (@kw * @step_percent).ceil_div(100),
-    start_seconds: @start_seconds,
-    trim_hz: 50.1,
-    tank_litres: @tank_litres,
-    idle_litres_per_hour: 10,
-    full_litres_per_hour: 10 + @kw / 10,
-  }
-}
-
-fn Layout.plan(self) -> Site {
-  combined_kw = @sets.sum(set => set.kw)
-  Site {
-    generators: List.filled_by(@sets.size, i => @sets[i].rating("g{i + 1}")),
-    battery: site.BatteryRating {
-      kwh: @battery_kwh,
-      inverter_kw: @inverter_kw,
-      charger_kw: @charger_kw,
-      reserve_seconds: @reserve_seconds,
-    },
-    loads: List.filled_by(@load_percents.size, rank => site.Load {
-      name: "load-{rank}",
-      kw: (combined_kw * @load_percents[rank]).ceil_div(200),
-    }),
-  }
-}
 
 // Both engines are running, so that a few steps can reach an interesting state.
 fn two_running_sets() -> Simulation {
