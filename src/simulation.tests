@@ -1,8 +1,8 @@
 // Runs generated sequences of commands, to check what the board's proofs leave out.
 import json
-import ./generator
 import ./reports
 import ./testing/layouts { Layout, SetLayout }
+import ./testing/operator { Operator }
 import ./testing/steps { Notice, Pause, Step, Unit }
 
 const test_site: [u8] = embed "test_site.json"
@@ -350,113 +350,15 @@ test "a breaker waits only while its source is available and `close` would be re
 
 // ## A model of the timetable and the controller
 
-// Someone who follows their rules by hand, with a diary and stopwatches. The site has nothing
-// booked and its controller is never on, so every change to it is a caller's command.
-type Operator {
-  manual: Simulation,
-  is_on_duty: Bool = false,
-  diary: List<(Int, Int)> = [],
-  broken: Set<Text> = Set(),
-  mains_ticks: Int = 0,
-  unneeded_ticks: Map<Text, Int> = Map(),
+// The first part of a tick, before the timetable, the waiting breakers and the controller. It's
+// here for the operator, since only this module's tests may write a Simulation's fields.
+pub fn tick_equipment(edit state: Simulation) {
+  state.now += 1
+  state.board.tick()
+  state.journal.observe(state.board, state.now)
 }
 
-// Returns false if the command is refused.
-fn Operator.receive(edit self, command: Command) -> Bool {
-  match command {
-    :auto(is_on) => @is_on_duty = is_on
-    :advance(ticks) => for _ in 0..ticks { @pass_tick() }
-    :book(from, to) => {
-      is_clear = @diary.all(((begins, ends)) => to < begins or from > ends)
-      if from <= @manual.now or not is_clear { return false }
-      @diary.push((from, to))
-    }
-    :unbook(from) => {
-      place = @diary.find_where(entry => entry.0 == from) else return false
-      @diary.remove(place)
-    }
-    :trim(_, _) | :close(_) | :sync(_) | :open(_) if @is_on_duty => return false
-    else => @manual.run(command) catch _ { return false }
-  }
-
-  if command is :stop(name) and @is_on_duty { @broken.add(name) }
-  if command is :start(name) { @broken.swap_remove(name) }
-  @act()
-  true
-}
-
-fn Operator.pass_tick(edit self) {
-  // This takes the tick apart, since a booking acts ahead of the waiting breakers.
-  @manual.now += 1
-  @manual.board.tick()
-  @manual.journal.observe(@manual.board, @manual.now)
-  @mains_ticks += 1
-  for set in @manual.board.generators { @unneeded_ticks.increment(set.rating.name) }
-  @reset_stopwatches()
-
-  if @diary.any(entry => entry.0 == @manual.now) { @manual.run(:cut_mains) }
-  if @diary.any(entry => entry.1 == @manual.now) { @manual.run(:restore_mains) }
-  @diary.retain(entry => entry.1 > @manual.now)
-  @manual.run(:advance(0))
-  @act()
-}
-
-fn Operator.needs_sets(self) -> Bool {
-  @manual.board.mains is not :closed
-    or @diary.any(entry => @manual.now < entry.0 <= @manual.now + 1_200)
-}
-
-fn Operator.reset_stopwatches(edit self) {
-  if @manual.board.mains is :off { @mains_ticks = 0 }
-  for set in @manual.board.generators {
-    if not @is_on_duty or @needs_sets() or set.engine is :stopped {
-      @unneeded_ticks[set.rating.name] = 0
-    }
-  }
-}
-
-fn Operator.sets_that_are(self, states: [generator.EngineState]) -> List<Text> {
-  @manual.board.generators.filter_map(set => if states.has(set.engine.state()) {
-    "{set.rating.name}"
-  } else {
-    none
-  })
-}
-
-fn Operator.act(edit self) {
-  @reset_stopwatches()
-  if not @is_on_duty { return }
-  is_short = @manual.board.loads.on_bus_count < @manual.board.loads.list.size
-  if @manual.board.mains is :open and (@mains_ticks >= 600 or is_short) {
-    @manual.run(:sync("mains"))
-  }
-
-  if @needs_sets() {
-    for name in @sets_that_are([:stopped]) {
-      if not @broken.has(name) {
-        @manual.run(:start(name)) catch :no_fuel {}
-      }
-    }
-
-    for name in @sets_that_are([:starting, :running]) {
-      @manual.run(:trim(name, 50_100))
-      @manual.run(:sync(name))
-    }
-
-    for name in @sets_that_are([:online]) {
-      @manual.run(:trim(name, if @manual.syncing.has(:mains) { 50_050 } else { 50_000 }))
-    }
-  } else {
-    turning = @sets_that_are([:starting, :running, :online])
-    for name in turning { @manual.run(:open(name)) }
-    for name in turning {
-      if (@unneeded_ticks.get(name) else 0) >= 600 { @manual.run(:stop(name)) }
-    }
-  }
-
-  @reset_stopwatches()
-}
-
+// Gives the step to both, and expects the same of each.
 fn Operator.compare(edit self, edit state: Simulation, step: Step) {
   command = step.command(state)
   var is_accepted = true
@@ -480,7 +382,7 @@ test "the timetable and the controller do just what an operator would by hand" (
   drill: Drill,
 ) {
   set_time_limit(120s)
-  var state = Simulation(layout.plan()), operator = Operator { manual: Simulation(layout.plan()) }
+  var state = Simulation(layout.plan()), operator = Operator(layout.plan())
   operator.compare(edit state, :auto(true))
   operator.compare(edit state, :book(notice, length))
   if layout.begins_in_blackout { operator.compare(edit state, :cut) }
