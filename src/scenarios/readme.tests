@@ -1,6 +1,6 @@
 // Replays README.md's examples. No other test reads that file.
 import server/scenarios
-import ../testing/caller { ask, order, supplies }
+import ../testing/caller { ask, order, status_of, supplies }
 import ../testing/server { with_example_site }
 
 const readme: [u8] = embed "../../README.md"
@@ -23,6 +23,7 @@ test "the README's blackout goes as it's written, and so does the way back" with
   with_example_site(() => {
     replay_readme("A blackout")
     order(["mains on", "trim g1 50.05", "trim g2 50.05", "sync mains", "advance 30"])
+    expect status_of("mains").starts_with("state=closed ")
     order(["stop g1", "stop g2"])
     expect supplies().all(supply => supply == "bus")
   })
