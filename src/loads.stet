@@ -137,9 +137,13 @@ pub fn Loads.uncovered(self, battery: Battery) -> [Load] {
 // How long the battery would last at its present draw. If it isn't carrying anything, this is for
 // the loads that it would take if the bus died now.
 pub fn Loads.ticks_of_battery(self, battery: Battery) -> Int {
-  if @has_any_on_battery() { return battery.energy / @battery_watts() }
-  outlook = @without_bus(battery)
-  if outlook.has_any_on_battery() { battery.energy / outlook.battery_watts() } else { 0 }
+  watts = if @has_any_on_battery() {
+    @battery_watts()
+  } else {
+    @without_bus(battery).battery_watts()
+  }
+
+  if watts == 0 { 0 } else { battery.energy / watts }
 }
 
 // How long until the battery drops a load, if the bus takes on no more.
