@@ -33,8 +33,8 @@ These are the ones that neither SPEC.md nor README.md gives.
 - An engine comes up to speed half a turn from the mains.
 - A set that joins a live bus takes its speed and phase. The mains pulls the bus to its own as it joins.
 - A trim doesn't change a set's share of the load.
-- A set that has just joined ramps up to its share. The ramp spends its step, so a load that needs that
-  step too waits for the ramp.
+- A set that has just joined ramps up to its share, and meanwhile the others share the rest by their
+  ratings. The ramp spends its step, so a load that needs that step too waits for the ramp.
 - Several loads come on together if they fit in one block. Each set can add its step, up to its rating.
 - The battery's reserve is also kept for the more important loads that are on the bus, even beyond what
   its inverter could carry. By default there's none, so a trivial load can empty the battery.
